@@ -1,0 +1,79 @@
+// Probabilities that adapt to what has been coded. They learn quickly at first, and then settle.
+
+pub const bit_precision = 16
+
+// The chance that a bit is true, out of 2^16. Neither value is ever ruled out.
+pub type BitOdds { chance: Chance = 1 << 15, seen: u8 = 0 }
+
+type Chance = u16 where it > 0
+
+pub fn BitOdds.new() -> BitOdds { BitOdds {} }
+
+pub fn BitOdds.of_true(self) -> u64 { u64(@chance) }
+
+pub inline fn BitOdds.learn(edit self, value: Bool) {
+  rate = (Int(@seen) + 1).bit_width()
+  if @seen < 31 { @seen += 1 }
+  @chance = if value {
+    @chance + ((u16.max_value() - @chance) >> rate)
+  } else {
+    @chance - (@chance >> rate)
+  }
+}
+
+pub const symbol_count = 16
+pub const symbol_precision = 15
+
+pub type Symbol = Int where 0 <= it < symbol_count
+
+// One short of 2^15, so that the starts fit in signed 16-bit vector lanes.
+const slot_count = 32767
+
+// Symbol s owns the slots from starts[s] up to starts[s + 1].
+pub type SymbolOdds { starts: [i16; 17], seen: u8 = 0 }
+
+// At first, each symbol is three quarters as likely as the one before it.
+pub fn SymbolOdds.new() -> SymbolOdds {
+  var starts = [i16(slot_count); 17], left = slot_count
+  for symbol in 0..symbol_count {
+    starts[symbol] = i16(slot_count - left)
+    left -= left / 4
+  }
+
+  SymbolOdds { starts }
+}
+
+pub fn SymbolOdds.start(self, symbol: Symbol) -> u64 { u64(@starts[symbol]) }
+
+pub fn SymbolOdds.width(self, symbol: Symbol) -> u64 { u64(@starts[symbol + 1] - @starts[symbol]) }
+
+pub inline fn SymbolOdds.symbol_at(self, slot: i16) -> Symbol {
+  var passed: u32 = 0
+  for k in 0..symbol_count {
+    passed |= if @starts[k] <= slot { u32(1) << k } else { 0 }
+  }
+
+  (~passed).trailing_zeros() - 1
+}
+
+// Row s has the starts that give symbol s every slot, apart from one for each other symbol.
+const certain: [[i16; 16]; 16] = certain_starts()
+
+fn certain_starts() -> [[i16; 16]; 16] {
+  var rows = [[i16(0); 16]; 16]
+  for symbol in 0..symbol_count {
+    for k in 0..symbol_count {
+      rows[symbol][k] = i16(if k <= symbol { k } else { slot_count - symbol_count + k })
+    }
+  }
+
+  rows
+}
+
+pub inline fn SymbolOdds.learn(edit self, symbol: Symbol) {
+  rate = 4 + (Int(@seen) >> 4).bit_width()
+  if @seen < 255 { @seen += 1 }
+  for k in 0..symbol_count {
+    @starts[k] = @starts[k] +% ((certain[symbol][k] -% @starts[k]) >> rate)
+  }
+}
