@@ -1,0 +1,123 @@
+// A tile as it's being coded: its heights, and what's known so far around each cell.
+//
+// When packing, `heights` is full from the start. So whatever steers the coding may read only the
+// heights of known cells, which are all that unpacking has.
+import ./tile { Frame, Tile, max_side }
+
+// A margin of unsurveyed cells lets every cell look at its neighbors without testing for an edge.
+const margin = 2
+pub const stride = max_side + 2 * margin
+const area = stride * stride
+
+// The position of one of a tile's cells in a Canvas's lists. Positions rise in row order.
+pub type Cell = Int where margin * stride + margin <= it < area - margin * stride - margin
+
+pub fn cell_at(column: Size, row: Size) -> Cell {
+  require column < max_side, row < max_side
+
+  (row + margin) * stride + column + margin
+}
+
+// The cells that a height is predicted from. The first eight touch it, and make up its ring. `say`
+// is how much a neighbor's miss counts toward the miss that's expected.
+pub table Neighbor | dx: Int | dy: Int | say: u32 {
+  above_left       | -1      | -1      | 1
+  above            | 0       | -1      | 2
+  above_right      | 1       | -1      | 1
+  left             | -1      | 0       | 2
+  right            | 1       | 0       | 2
+  below_left       | -1      | 1       | 1
+  below            | 0       | 1       | 2
+  below_right      | 1       | 1       | 1
+  two_above        | 0       | -2      | 1
+  two_left         | -2      | 0       | 1
+  two_right        | 2       | 0       | 1
+  two_below        | 0       | 2       | 1
+}
+
+pub const neighbor_count = 12
+
+// A set of neighbors, with a bit for each in the order of the table.
+pub type Neighbors = Int where 0 <= it < 1 << neighbor_count
+
+pub fn Neighbor.bit(self) -> Neighbors { 1 << Int(self) }
+pub fn Neighbor.offset(self) -> Int { @dy * stride + @dx }
+
+// How far a prediction was off, in millimeters. Anything larger counts as the largest.
+pub type Miss = u16
+
+pub type Canvas {
+  pub readonly frame: Frame,
+  pub readonly heights: List<i32>,
+  pub surveyed: List<Bool>,
+
+  // For each cell, the low 12 bits are its known neighbors, and the rest add up their misses.
+  around: List<u32>,
+} where heights.size == surveyed.size == around.size, around.size <= area
+
+// Returns a canvas to unpack into.
+pub fn Canvas.new(frame: Frame) -> Canvas {
+  size = (frame.rows + 2 * margin) * stride
+  Canvas {
+    frame,
+    heights: List.filled(size, i32(0)),
+    surveyed: List.filled(size, false),
+    around: List.filled(size, u32(0)),
+  }
+}
+
+// Returns a canvas to pack from.
+pub fn Canvas.of(tile: Tile) -> Canvas {
+  var canvas = Canvas(tile.frame)
+  for row in 0..tile.frame.rows {
+    first = cell_at(0, row)
+    for column, value in tile.row(row) {
+      canvas.heights[first + column] = value
+      canvas.surveyed[first + column] = tile.frame.no_data != value
+    }
+  }
+
+  canvas
+}
+
+pub fn Canvas.tile(self) -> Tile {
+  var tile = Tile.blank(@frame)
+  for row in 0..@frame.rows {
+    for column in 0..@frame.columns {
+      cell = cell_at(column, row)
+      tile.cells[row * @frame.columns + column] = if @frame.no_data is some(hole)
+          and not @surveyed[cell] {
+        hole
+      } else {
+        @heights[cell]
+      }
+    }
+  }
+
+  tile
+}
+
+pub fn Canvas.known_around(self, cell: Cell) -> Neighbors {
+  Int(@around[cell]) & ((1 << neighbor_count) - 1)
+}
+
+// Makes a cell known. Its neighbors are told now, so that each has one word to read on its turn.
+pub inline fn Canvas.settle(edit self, cell: Cell, height: i32, miss: Miss) {
+  @heights[cell] = height
+  for k in 0..neighbor_count {
+    neighbor = Neighbor.all[k]
+    news = ((u32(miss) * neighbor.say) << neighbor_count) | u32(neighbor.bit())
+    @around[cell - neighbor.offset()] += news
+  }
+}
+
+// For each set of neighbors, 2^16 divided by the sum of their says.
+const shares: List<u32> = List.filled_by(1 << neighbor_count, known => {
+  say = Neighbor.all.sum(neighbor => if known & neighbor.bit() != 0 { neighbor.say } else { 0 })
+  if say == 0 { u32(0) } else { u32(65536 / say) }
+})
+
+// Returns the mean miss of a cell's known neighbors, in sixteenths of a millimeter.
+pub fn Canvas.mean_miss_around(self, cell: Cell) -> Int {
+  (Int(@around[cell] >> neighbor_count) * Int(shares[@known_around(cell)])) >> 12
+}
