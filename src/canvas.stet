@@ -97,6 +97,10 @@ pub fn Canvas.tile(self) -> Tile {
   tile
 }
 
+pub inline fn Canvas.height_of(self, cell: Cell, neighbor: Neighbor) -> i32 {
+  @heights[cell + neighbor.offset()]
+}
+
 pub fn Canvas.known_around(self, cell: Cell) -> Neighbors {
   Int(@around[cell]) & ((1 << neighbor_count) - 1)
 }

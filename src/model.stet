@@ -1,0 +1,34 @@
+// Codes one cell's height. Both orders use this, and differ in what they visit and how they guess.
+import ./canvas { Canvas, Cell }
+import ./range_coder { Coder }
+import ./residuals { Residuals, miss_of, scale_for }
+
+pub type Model {
+  residuals: Residuals,
+
+  // The height that was coded last, which is the guess for a cell with no known neighbor.
+  pub readonly last_height: i32 = 0,
+
+  // A running mean of the latest misses, in 256ths of a millimeter.
+  recent_miss: RecentMiss = 0,
+}
+
+type RecentMiss = Int where 0 <= it < 1 << 24
+
+pub fn Model.new() -> Model { Model { residuals: Residuals() } }
+
+// Codes a cell by how far it is from the guess, and makes it known.
+pub inline fn Model.code_ground<C: Coder>(
+  edit self,
+  edit coder: C,
+  edit canvas: Canvas,
+  cell: Cell,
+  guess: i32,
+) {
+  expected_miss = (3 * canvas.mean_miss_around(cell) + (@recent_miss >> 4)) >> 2
+  height = @residuals.code(edit coder, canvas.heights[cell], guess, scale_for(expected_miss))
+  miss = miss_of(height, guess)
+  canvas.settle(cell, height, miss)
+  @last_height = height
+  @recent_miss += 16 * Int(miss) - ((@recent_miss + 15) >> 4)
+}

@@ -1,0 +1,40 @@
+// Made-up terrain for the other tests.
+import random
+import ./tile { Frame, Side, Tile }
+
+pub const hole: i32 = -9999
+
+pub fn tile_of(columns: Side, rows: Side, height_at: fn(Int, Int) -> Int) -> Tile {
+  Tile {
+    frame: Frame { columns, rows, no_data: hole },
+    cells: List.filled_by(columns * rows, at => i32(height_at(at % columns, at / columns))),
+  }
+}
+
+// A river that runs diagonally, with level water, banks, a rough floodplain and a round hole.
+pub fn valley(columns: Side, rows: Side) -> Tile {
+  var rng = random.new(7)
+  tile_of(columns, rows, (x, y) => {
+    if (x - 30) * (x - 30) + (y - 6) * (y - 6) < 16 { return Int(hole) }
+    from_river = (3 * x - 4 * y + 10).abs()
+    max(41_000 + 30 * min(from_river, 60) + 2 * from_river + rng.below(25), 41_400)
+  })
+}
+
+// With so few kinds of cell, small tiles often have ties, water, islands and the widest jumps.
+pub table Patch | height: Int {
+  missing       | -9999
+  water         | 500
+  more_water    | 500
+  shore         | 501
+  bank          | 900
+  lowest        | -2147483648
+  highest       | 2147483647
+}
+
+pub type ShortSide = Int where 1 <= it <= 9
+pub data Patchwork { columns: ShortSide, rows: ShortSide, patches: [Patch; 81] }
+
+pub fn Patchwork.tile(self) -> Tile {
+  tile_of(@columns, @rows, (x, y) => @patches[9 * y + x].height)
+}

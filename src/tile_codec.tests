@@ -1,0 +1,43 @@
+import random
+import ./terrain { Patchwork, ShortSide, hole, tile_of, valley }
+
+fn expect_round_trip(tile: Tile) {
+  for order in Order.all {
+    expect decode(encode(tile, order), order, tile.frame) == tile
+  }
+}
+
+test "small tiles are restored exactly" (patchwork: Patchwork, has_holes: Bool) {
+  var tile = patchwork.tile()
+  if not has_holes { tile.frame.no_data = none }
+  expect_round_trip(tile)
+}
+
+test "noise of any strength is restored exactly" (seed: u32, columns: ShortSide, bits: u8) {
+  var rng = random.new(seed)
+  expect_round_trip(tile_of(columns, 9, (_, _) => Int(i32.wrap(rng.below(2 << (bits % 32))))))
+}
+
+test "the widest, tallest and largest tiles are restored exactly" {
+  (columns, rows) = each((256, 1), (1, 256), (256, 3), (256, 256))
+  expect_round_trip(valley(columns, rows))
+}
+
+test "any bytes decode without a panic" (bytes: List<u8>, order: Order, columns: ShortSide) {
+  frame = Frame { columns, rows: 6, no_data: hole }
+  expect decode(bytes, order, frame).frame == frame
+}
+
+test "holes are cheap" {
+  order = each(Order.all)
+  expect encode(tile_of(256, 256, (_, _) => Int(hole)), order).size <= 2
+
+  // Whatever number stands for a hole, it's never predicted or predicted from.
+  with_hole = valley(48, 48)
+  other_mark = Tile {
+    frame: Frame { ..with_hole.frame, no_data: 2_000_000_000 },
+    cells: with_hole.cells.map(cell => if cell == hole { i32(2_000_000_000) } else { cell }),
+  }
+
+  expect encode(with_hole, order) == encode(other_mark, order)
+}
