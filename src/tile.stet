@@ -1,4 +1,5 @@
 // A tile is the piece of a grid that's coded by itself, and all of it that's ever in memory.
+import ./raw_grid
 
 pub const max_side = 256
 
@@ -19,3 +20,5 @@ pub fn Tile.row(self, row: Size) -> [i32] {
 
   @cells[row * @frame.columns..(row + 1) * @frame.columns]
 }
+
+pub fn Tile.bytes(self) -> List<u8> { raw_grid.to_bytes(@cells) }

@@ -1,0 +1,117 @@
+// The archive's layout. Numbers are little-endian.
+//
+// The header:
+//   4 bytes  "TPU1"
+//   4 bytes  the columns
+//   4 bytes  the rows
+//   1 byte   1 if a value stands for holes, and otherwise 0
+//   4 bytes  that value, or 0
+//   4 bytes  the CRC-32 of the above
+//
+// Then each tile, in row order:
+//   1 byte   the order of its cells: 0 for rows
+//   4 bytes  the size of its stream
+//   4 bytes  the last CRC-32, continued over the tile's cells as 32-bit numbers
+//   the range-coded stream
+//
+// A tile's checksum is of what it unpacks to, and includes all before it. So it also catches a
+// fault in the decoder, and a tile that's out of place.
+import crc
+import io
+import ./grid { Grid, Length }
+import ./tile { Frame, Tile, max_side }
+import ./tile_codec { Order }
+
+const magic = "TPU1"
+const header_size = 21
+const tile_header_size = 9
+
+// No cell takes as much as 12 bytes, even if each of its bits and symbols is a total surprise.
+const max_stream_size = 12 * max_side * max_side
+
+// An offset is where the damaged tile, or the extra data, begins.
+pub type Damaged = not_an_archive | bad_header | truncated | bad_tile(Int) | trailing_bytes(Int)
+
+pub Damaged is Shown {
+  fn text(self) -> LogLine {
+    match self {
+      :not_an_archive => "this isn't an uphill archive"
+      :bad_header => "the archive's header is damaged"
+      :truncated => "the archive is cut short"
+      :bad_tile(offset) => "the tile at byte {offset} is damaged"
+      :trailing_bytes(offset) => "there's more data after the last tile, at byte {offset}"
+    }
+  }
+}
+
+pub fn header_of(grid: Grid) -> List<u8> {
+  var bytes = copy magic.bytes
+  bytes.put_le32(u32(grid.columns))
+  bytes.put_le32(u32(grid.rows))
+  bytes.push(if grid.no_data is none { 0 } else { 1 })
+  bytes.put_le32(u32.wrap(grid.no_data else 0))
+  bytes.put_le32(crc.crc32(0, bytes))
+  bytes
+}
+
+// Turns a grid's tiles into the records that follow its header.
+pub type Writer { checksum: u32 }
+
+pub fn Writer.new(grid: Grid) -> Writer {
+  header = header_of(grid)
+  Writer { checksum: header.load_le32(header.size - 4) }
+}
+
+// Takes the next tile, and the stream that it was packed into.
+pub fn Writer.record(edit self, tile: Tile, order: Order, stream: [u8]) -> List<u8> {
+  require stream.size <= max_stream_size
+
+  @checksum = crc.crc32(@checksum, tile.bytes())
+  var bytes: List<u8> = [u8(Int(order))]
+  bytes.put_le32(u32(stream.size))
+  bytes.put_le32(@checksum)
+  bytes.extend(stream)
+  bytes
+}
+
+pub type Reader { pub readonly grid: Grid, input: io.Reader, checksum: u32 }
+
+fn read_exactly(edit input: io.Reader, size: Size) -> List<u8> {
+  if input.fill(size) < size { fail Damaged.truncated }
+  bytes = copy input.buffered()[..size]
+  input.skip(size)
+  bytes
+}
+
+pub fn open(take input: io.Reader) -> Reader {
+  _ = input.fill(magic.size)
+  if not input.buffered().starts_with(magic) { fail Damaged.not_an_archive }
+
+  header = read_exactly(edit input, header_size)
+  checksum = crc.crc32(0, header[..17])
+  if header.load_le32(17) != checksum or header[12] > 1 { fail Damaged.bad_header }
+  grid = Grid {
+    columns: Length.of(header.load_le32(4)) else fail Damaged.bad_header,
+    rows: Length.of(header.load_le32(8)) else fail Damaged.bad_header,
+    no_data: if header[12] == 1 { i32.wrap(header.load_le32(13)) } else { none },
+  }
+
+  Reader { grid, input, checksum }
+}
+
+pub fn Reader.next_tile(edit self, frame: Frame) -> Tile {
+  damaged = Damaged.bad_tile(@input.position())
+  header = read_exactly(edit @input, tile_header_size)
+  order = Order.all.get(header[0]) else fail damaged
+  size = header.load_le32(1)
+  if size > max_stream_size { fail damaged }
+
+  tile = tile_codec.decode(read_exactly(edit @input, size), order, frame)
+  @checksum = crc.crc32(@checksum, tile.bytes())
+  if header.load_le32(5) != @checksum { fail damaged }
+  tile
+}
+
+pub fn Reader.finish(edit self) {
+  if @input.fill(1) > 0 { fail Damaged.trailing_bytes(@input.position()) }
+}

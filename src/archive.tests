@@ -1,0 +1,70 @@
+import system { FakeDisk }
+import ./terrain { hole, tile_of, valley }
+
+with Fs, Disk, FileInfo, FileControl = FakeDisk.new()
+
+const sample_grid = Grid { columns: 260, rows: 2, no_data: hole }
+
+fn sample_tiles() -> List<Tile> { [tile_of(256, 2, (x, y) => 5 * x - y), valley(4, 2)] }
+
+// Returns the header, and then each tile's record.
+fn parts_of(grid: Grid, tiles: [Tile]) -> List<List<u8>> {
+  var writer = Writer(grid)
+  [header_of(grid)] + tiles.map(tile => writer.record(tile, :rows, tile_codec.encode(tile, :rows)))
+}
+
+fn sample() -> List<u8> { parts_of(sample_grid, sample_tiles()).flatten() }
+
+fn open_bytes(bytes: [u8]) -> Reader {
+  Fs.files["archive"] = copy bytes
+  open(io.reader("archive"))
+}
+
+fn read_tiles(bytes: [u8]) -> List<Tile> {
+  var reader = open_bytes(bytes), tiles = List<Tile>()
+  for left in 0..reader.grid.columns by max_side {
+    tiles.push(reader.next_tile(reader.grid.frame_at(left, 0)))
+  }
+
+  reader.finish()
+  tiles
+}
+
+test "any header is read back" (grid: Grid) { expect open_bytes(header_of(grid)).grid == grid }
+
+test "tiles are read back" { expect read_tiles(sample()) == sample_tiles() }
+
+test "an archive that's cut short anywhere, or has more after it, is refused" {
+  bytes = sample()
+  for size in 0..magic.size {
+    expect read_tiles(bytes[..size]) fails Damaged.not_an_archive
+  }
+
+  for size in magic.size..bytes.size { expect read_tiles(bytes[..size]) fails Damaged.truncated }
+  expect read_tiles(bytes + [0]) fails Damaged.trailing_bytes(_)
+}
+
+// The last few bits of a stream are free, so changing one of those does no harm.
+test "no flipped bit gives wrong heights" {
+  bit = each(0..8)
+  bytes = sample()
+  tiles = sample_tiles()
+  for at in 0..bytes.size {
+    var damaged = copy bytes
+    damaged[at] ^= u8(1) << bit
+    unpacked = read_tiles(damaged) catch Damaged(_) { continue }
+    expect unpacked == tiles
+  }
+}
+
+test "tiles that have changed places are refused" {
+  grid = Grid { columns: 512, rows: 1, no_data: hole }
+  parts = parts_of(grid, [tile_of(256, 1, (x, _) => x), tile_of(256, 1, (x, _) => -x)])
+  expect read_tiles(parts[0] + parts[2] + parts[1]) fails Damaged.bad_tile(21)
+}
+
+test "a stream's size is checked before it's read" {
+  var bytes = sample()
+  bytes.store_le32(header_size + 1, u32.max_value())
+  expect read_tiles(bytes) fails Damaged.bad_tile(21)
+}
