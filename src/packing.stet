@@ -1,0 +1,38 @@
+// Packs and unpacks a whole grid, a band at a time and a tile at a time.
+import io
+import ./archive
+import ./band { Band }
+import ./grid { side_at }
+import ./grid_file
+import ./raw_grid
+import ./tile { max_side }
+import ./tile_codec
+
+pub fn pack(edit source: grid_file.Reader, add: fn([u8]) fails io.Error) {
+  grid = source.grid
+  var band = Band(grid.columns), writer = archive.Writer(grid)
+  add(archive.header_of(grid))
+  for top in 0..grid.rows by max_side {
+    band.fill(side_at(top, grid.rows), count => source.next_cells(count))
+    for left in 0..grid.columns by max_side {
+      tile = band.tile_at(left, grid.frame_at(left, top))
+      add(writer.record(tile, :rows, tile_codec.encode(tile, :rows)))
+    }
+  }
+
+  source.finish()
+}
+
+pub fn unpack(edit source: archive.Reader, add: fn([u8]) fails io.Error) {
+  grid = source.grid
+  var band = Band(grid.columns)
+  for top in 0..grid.rows by max_side {
+    for left in 0..grid.columns by max_side {
+      band.put_tile(left, source.next_tile(grid.frame_at(left, top)))
+    }
+
+    band.drain(side_at(top, grid.rows), cells => add(raw_grid.to_bytes(cells)))
+  }
+
+  source.finish()
+}
