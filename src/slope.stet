@@ -1,0 +1,42 @@
+// Predicts a cell from the slope of the known cells around it, whichever those are.
+import ./canvas { Canvas, Cell, Neighbor, neighbor_count }
+import ./kriging { precision }
+
+// Two predictions, in 4096ths of a millimeter.
+pub data Slope { sharp: Int, smooth: Int }
+
+// The cell has to have a known neighbor. Unknown ones are read too, but count for nothing.
+pub inline fn slope_at(canvas: Canvas, cell: Cell) -> Slope {
+  weights = kriging.weights[canvas.known_around(cell)]
+  var sharp = 0, smooth = 0
+  for k in 0..neighbor_count {
+    height = Int(canvas.height_of(cell, Neighbor.all[k]))
+    sharp += Int(weights.sharp[k]) * height
+    smooth += Int(weights.smooth[k]) * height
+  }
+
+  Slope { sharp, smooth }
+}
+
+// How far to trust the sharp prediction over the smooth one, in 1024ths. Noisy ground pulls it
+// down, and clean banks push it up, even past the sharp prediction.
+pub type Blend { trust: Trust = 512 }
+
+type Trust = Int where min_trust <= it <= max_trust
+
+const min_trust = -512
+const max_trust = 1536
+const trust_step = 4
+
+pub fn Blend.new() -> Blend { Blend {} }
+
+// A guess past the end of the range wraps, as the difference from it does.
+pub inline fn Blend.guess(self, slope: Slope) -> i32 {
+  exact = slope.smooth + (((slope.sharp - slope.smooth) * @trust) >> 10)
+  i32.wrap((exact + (1 << (precision - 1))) >> precision)
+}
+
+pub inline fn Blend.learn(edit self, slope: Slope, guess: i32, height: i32) {
+  direction = (Int(height) - Int(guess)).sign() * (slope.sharp - slope.smooth).sign()
+  @trust = (@trust + trust_step * direction).clamp(min_trust, max_trust)
+}
