@@ -36,6 +36,7 @@ pub table Neighbor | dx: Int | dy: Int | say: u32 {
 }
 
 pub const neighbor_count = 12
+pub const ring_size = 8
 
 // A set of neighbors, with a bit for each in the order of the table.
 pub type Neighbors = Int where 0 <= it < 1 << neighbor_count
@@ -103,6 +104,11 @@ pub inline fn Canvas.height_of(self, cell: Cell, neighbor: Neighbor) -> i32 {
 
 pub fn Canvas.known_around(self, cell: Cell) -> Neighbors {
   Int(@around[cell]) & ((1 << neighbor_count) - 1)
+}
+
+// Whether a cell was surveyed, and isn't known yet. The cell to its right has been told if it is.
+pub fn Canvas.is_waiting(self, cell: Cell) -> Bool {
+  @surveyed[cell] and Int(@around[cell + 1]) & Neighbor.left.bit() == 0
 }
 
 // Makes a cell known. Its neighbors are told now, so that each has one word to read on its turn.
