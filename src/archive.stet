@@ -9,7 +9,7 @@
 //   4 bytes  the CRC-32 of the above
 //
 // Then each tile, in row order:
-//   1 byte   the order of its cells: 0 for rows
+//   1 byte   the order of its cells: 0 for rows, or 1 for flood
 //   4 bytes  the size of its stream
 //   4 bytes  the last CRC-32, continued over the tile's cells as 32-bit numbers
 //   the range-coded stream

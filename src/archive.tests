@@ -8,12 +8,14 @@ const sample_grid = Grid { columns: 260, rows: 2, no_data: hole }
 fn sample_tiles() -> List<Tile> { [tile_of(256, 2, (x, y) => 5 * x - y), valley(4, 2)] }
 
 // Returns the header, and then each tile's record.
-fn parts_of(grid: Grid, tiles: [Tile]) -> List<List<u8>> {
+fn parts_of(grid: Grid, tiles: [Tile], order: Order) -> List<List<u8>> {
   var writer = Writer(grid)
-  [header_of(grid)] + tiles.map(tile => writer.record(tile, :rows, tile_codec.encode(tile, :rows)))
+  [header_of(grid)] + tiles.map(tile => writer.record(tile, order, tile_codec.encode(tile, order)))
 }
 
-fn sample() -> List<u8> { parts_of(sample_grid, sample_tiles()).flatten() }
+fn sample(order: Order = :flood) -> List<u8> {
+  parts_of(sample_grid, sample_tiles(), order).flatten()
+}
 
 fn open_bytes(bytes: [u8]) -> Reader {
   Fs.files["archive"] = copy bytes
@@ -32,7 +34,7 @@ fn read_tiles(bytes: [u8]) -> List<Tile> {
 
 test "any header is read back" (grid: Grid) { expect open_bytes(header_of(grid)).grid == grid }
 
-test "tiles are read back" { expect read_tiles(sample()) == sample_tiles() }
+test "tiles are read back" { expect read_tiles(sample(each(Order.all))) == sample_tiles() }
 
 test "an archive that's cut short anywhere, or has more after it, is refused" {
   bytes = sample()
@@ -47,7 +49,7 @@ test "an archive that's cut short anywhere, or has more after it, is refused" {
 // The last few bits of a stream are free, so changing one of those does no harm.
 test "no flipped bit gives wrong heights" {
   bit = each(0..8)
-  bytes = sample()
+  bytes = sample(each(Order.all))
   tiles = sample_tiles()
   for at in 0..bytes.size {
     var damaged = copy bytes
@@ -59,7 +61,7 @@ test "no flipped bit gives wrong heights" {
 
 test "tiles that have changed places are refused" {
   grid = Grid { columns: 512, rows: 1, no_data: hole }
-  parts = parts_of(grid, [tile_of(256, 1, (x, _) => x), tile_of(256, 1, (x, _) => -x)])
+  parts = parts_of(grid, [tile_of(256, 1, (x, _) => x), tile_of(256, 1, (x, _) => -x)], :rows)
   expect read_tiles(parts[0] + parts[2] + parts[1]) fails Damaged.bad_tile(21)
 }
 

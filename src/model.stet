@@ -1,7 +1,7 @@
 // Codes one cell's height. Both orders use this, and differ in what they visit and how they guess.
 import ./canvas { Canvas, Cell }
 import ./range_coder { Coder }
-import ./residuals { Residuals, miss_of, scale_for }
+import ./residuals { Residuals, Scale, miss_of, scale_for }
 
 pub type Model {
   residuals: Residuals,
@@ -17,6 +17,11 @@ type RecentMiss = Int where 0 <= it < 1 << 24
 
 pub fn Model.new() -> Model { Model { residuals: Residuals() } }
 
+// Judges how hard a cell is to guess, mostly by its neighbors, and a little by the latest cells.
+pub inline fn Model.scale_at(self, canvas: Canvas, cell: Cell) -> Scale {
+  scale_for((3 * canvas.mean_miss_around(cell) + (@recent_miss >> 4)) >> 2)
+}
+
 // Codes a cell by how far it is from the guess, and makes it known.
 pub inline fn Model.code_ground<C: Coder>(
   edit self,
@@ -24,9 +29,9 @@ pub inline fn Model.code_ground<C: Coder>(
   edit canvas: Canvas,
   cell: Cell,
   guess: i32,
+  scale: Scale,
 ) {
-  expected_miss = (3 * canvas.mean_miss_around(cell) + (@recent_miss >> 4)) >> 2
-  height = @residuals.code(edit coder, canvas.heights[cell], guess, scale_for(expected_miss))
+  height = @residuals.code(edit coder, canvas.heights[cell], guess, scale)
   miss = miss_of(height, guess)
   canvas.settle(cell, height, miss)
   @last_height = height

@@ -16,7 +16,8 @@ pub fn pack(edit source: grid_file.Reader, add: fn([u8]) fails io.Error) {
     band.fill(side_at(top, grid.rows), count => source.next_cells(count))
     for left in 0..grid.columns by max_side {
       tile = band.tile_at(left, grid.frame_at(left, top))
-      add(writer.record(tile, :rows, tile_codec.encode(tile, :rows)))
+      packed = tile_codec.pack(tile)
+      add(writer.record(tile, packed.order, packed.stream))
     }
   }
 

@@ -10,7 +10,8 @@ pub fn code<C: Coder>(edit coder: C, edit canvas: Canvas) {
     for column in 0..canvas.frame.columns {
       cell = cell_at(column, row)
       if not canvas.surveyed[cell] { continue }
-      model.code_ground(edit coder, edit canvas, cell, guess(canvas, cell) else model.last_height)
+      guess = plane_guess(canvas, cell) else model.last_height
+      model.code_ground(edit coder, edit canvas, cell, guess, model.scale_at(canvas, cell))
     }
   }
 }
@@ -19,7 +20,7 @@ const corner = Neighbor.left.bit() | Neighbor.above.bit() | Neighbor.above_left.
 const nearest_first: [Neighbor; 4] = [:left, :above, :above_right, :above_left]
 
 // The sum wraps as the difference from it does, so a guess past the end of the range still works.
-inline fn guess(canvas: Canvas, cell: Cell) -> i32? {
+inline fn plane_guess(canvas: Canvas, cell: Cell) -> i32? {
   known = canvas.known_around(cell)
   if known & corner == corner {
     return canvas.height_of(cell, :left)

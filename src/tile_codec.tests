@@ -41,3 +41,13 @@ test "holes are cheap" {
 
   expect encode(with_hole, order) == encode(other_mark, order)
 }
+
+test "a valley goes in flood order, and a tilted plane or a tie in row order" {
+  packed = pack(valley(64, 64))
+  expect packed.order == :flood and packed.stream.size < packed.size_by_rows
+  expect pack(tile_of(64, 64, (x, y) => 700 * x - 300 * y)).order == :rows
+
+  all_hole = tile_of(1, 1, (_, _) => Int(hole))
+  expect encode(all_hole, :flood).size == encode(all_hole, :rows).size
+  expect pack(all_hole).order == :rows
+}
