@@ -8,8 +8,9 @@ import ./packing
 
 // Packs grids of heights in whole millimeters, without loss. A file can be -, for a pipe.
 type Command =
-  | pack(grid: cli.FileOrDash, archive: cli.FileOrDash, RawOptions)  // pack a grid
-  | unpack(archive: cli.FileOrDash, grid: cli.FileOrDash)            // restore a grid
+  // pack a grid, and report the savings
+  | pack(grid: cli.FileOrDash, archive: cli.FileOrDash, RawOptions)
+  | unpack(archive: cli.FileOrDash, grid: cli.FileOrDash)  // restore a grid
 
 data RawOptions {
   columns: Length,  // the width of a raw grid of little-endian 32-bit heights
@@ -31,7 +32,11 @@ fn pack(input: cli.FileOrDash, output: cli.FileOrDash, options: RawOptions) {
   refuse_to_replace(input, output)
   grid = Grid { columns: options.columns, rows: options.rows, no_data: options.no_data }
   var source = grid_file.open_raw(io.reader_or_stdin(input.path()), grid)
-  io.save_or_print(output.path(), add => packing.pack(edit source, add))
+  var report = ""
+  io.save_or_print(output.path(), add => { report = packing.pack(edit source, add).report() })
+
+  // This goes to standard error, since the archive may be on standard output.
+  io.print_error(report)
 }
 
 fn unpack(input: cli.FileOrDash, output: cli.FileOrDash) {

@@ -4,6 +4,7 @@ import server/scenarios {
 }
 import ./raw_grid
 import ./terrain { valley }
+import ./tile_codec
 
 const small_raw = valley(5, 4).bytes()
 const pack_small = "pack small.raw out --columns 5 --rows 4 --no-data -9999"
@@ -25,6 +26,20 @@ test "a raw grid is restored, whatever its edges cut off" with scenarios {
       == 0
     expect run_command("unpack out back") == CommandResult {}
     expect read_file_bytes("back") == bytes
+  })
+}
+
+test "the report compares the archive's real size with row order's" with scenarios {
+  tile = valley(64, 64)
+  size_by_rows = 21 + 9 + tile_codec.encode(tile, :rows).size
+  with_tool(() => {
+    write_file("in", tile.bytes())
+    report = run_command("pack in out --columns 64 --rows 64 --no-data -9999").stderr
+    size = read_file_bytes("out")?.size else panic("it was just packed")
+    expect report.starts_with("cells      64 x 64, 45 missing\ntiles      1, 1 in flood order\n")
+    expect report.contains("row order  {size_by_rows.with_commas()} bytes")
+    expect report.contains("packed     {size.with_commas()} bytes")
+    expect report.contains("saved      {size_by_rows - size} bytes")
   })
 }
 

@@ -5,23 +5,29 @@ import ./band { Band }
 import ./grid { side_at }
 import ./grid_file
 import ./raw_grid
+import ./savings { Savings }
 import ./tile { max_side }
 import ./tile_codec
 
-pub fn pack(edit source: grid_file.Reader, add: fn([u8]) fails io.Error) {
+pub fn pack(edit source: grid_file.Reader, add: fn([u8]) fails io.Error) -> Savings {
   grid = source.grid
-  var band = Band(grid.columns), writer = archive.Writer(grid)
-  add(archive.header_of(grid))
+  header = archive.header_of(grid)
+  add(header)
+
+  var band = Band(grid.columns), writer = archive.Writer(grid), savings = Savings(grid, header.size)
   for top in 0..grid.rows by max_side {
     band.fill(side_at(top, grid.rows), count => source.next_cells(count))
     for left in 0..grid.columns by max_side {
       tile = band.tile_at(left, grid.frame_at(left, top))
       packed = tile_codec.pack(tile)
-      add(writer.record(tile, packed.order, packed.stream))
+      record = writer.record(tile, packed.order, packed.stream)
+      add(record)
+      savings.count(tile, packed, record.size)
     }
   }
 
   source.finish()
+  savings
 }
 
 pub fn unpack(edit source: archive.Reader, add: fn([u8]) fails io.Error) {

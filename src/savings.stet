@@ -1,0 +1,40 @@
+// What packing a grid came to, beside what it would have with every tile in row order.
+import ./grid { Grid }
+import ./tile { Tile }
+import ./tile_codec { Packed }
+
+pub type Savings {
+  grid: Grid,
+  holes: Int = 0,
+  tiles: Int = 0,
+  flooded_tiles: Int = 0,
+  size: Int,
+  saved: Int = 0,
+}
+
+pub fn Savings.new(grid: Grid, header_size: Size) -> Savings { Savings { grid, size: header_size } }
+
+pub fn Savings.count(edit self, tile: Tile, packed: Packed, record_size: Size) {
+  if tile.frame.no_data is some(hole) { @holes += tile.cells.count(cell => cell == hole) }
+  @tiles += 1
+  if packed.order is :flood { @flooded_tiles += 1 }
+  @size += record_size
+  @saved += packed.size_by_rows - packed.stream.size
+}
+
+pub fn Savings.report(self) -> Text {
+  size_by_rows = @size + @saved
+  percent = 100.0 * F64(@saved) / F64(size_by_rows)
+  """
+    cells      {@grid.columns} x {@grid.rows}, {@holes.with_commas()} missing
+    tiles      {@tiles.with_commas()}, {@flooded_tiles.with_commas()} in flood order
+    row order  {@describe(size_by_rows)}
+    packed     {@describe(@size)}
+    saved      {@saved.with_commas()} bytes, {percent.to_fixed(1)}%
+    """
+}
+
+fn Savings.describe(self, size: Int) -> Text {
+  bits = 8.0 * F64(size) / F64(@grid.cell_count())
+  "{size.with_commas()} bytes, {bits.to_fixed(2)} bits a cell"
+}

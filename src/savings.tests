@@ -1,0 +1,24 @@
+import ./terrain { hole, tile_of }
+
+test "the report adds up every tile" {
+  var savings = Savings(Grid { columns: 300, rows: 10, no_data: hole }, 21)
+  savings.count(
+    tile_of(256, 10, (x, _) => if x < 200 { Int(hole) } else { 0 }),
+    Packed { order: :flood, stream: List.filled(1000, u8(1)), size_by_rows: 1150 },
+    1009,
+  )
+
+  savings.count(
+    tile_of(44, 10, (_, _) => 0),
+    Packed { order: :rows, stream: List.filled(311, u8(1)), size_by_rows: 311 },
+    320,
+  )
+
+  expect savings.report() == """
+    cells      300 x 10, 2,000 missing
+    tiles      2, 1 in flood order
+    row order  1,500 bytes, 4.00 bits a cell
+    packed     1,350 bytes, 3.60 bits a cell
+    saved      150 bytes, 10.0%
+    """
+}
