@@ -51,10 +51,11 @@ pub type Canvas {
   pub readonly frame: Frame,
   pub readonly heights: List<i32>,
   pub surveyed: List<Bool>,
+  pub flat: List<Bool>,  // the known cells that are taken for flat water
 
   // For each cell, the low 12 bits are its known neighbors, and the rest add up their misses.
   around: List<u32>,
-} where heights.size == surveyed.size == around.size, around.size <= area
+} where heights.size == surveyed.size == flat.size == around.size, around.size <= area
 
 // Returns a canvas to unpack into.
 pub fn Canvas.new(frame: Frame) -> Canvas {
@@ -63,6 +64,7 @@ pub fn Canvas.new(frame: Frame) -> Canvas {
     frame,
     heights: List.filled(size, i32(0)),
     surveyed: List.filled(size, false),
+    flat: List.filled(size, false),
     around: List.filled(size, u32(0)),
   }
 }

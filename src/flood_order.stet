@@ -11,10 +11,12 @@ pub inline fn code<C: Coder>(edit coder: C, edit canvas: Canvas) {
   spring = code_spring(edit coder, canvas)
   flood.each_cell(edit canvas, spring, (edit flooded, cell, from) => {
     scale = model.scale_at(flooded, cell)
-    if from is none {
+    beside = from else {
       model.code_ground(edit coder, edit flooded, cell, model.last_height, scale)
       return
     }
+
+    if model.code_water(edit coder, edit flooded, cell, beside) { return }
 
     edit blend = blends[scale / 2]
     slope = slope_at(flooded, cell)

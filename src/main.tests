@@ -30,13 +30,13 @@ test "a raw grid is restored, whatever its edges cut off" with scenarios {
 }
 
 test "the report compares the archive's real size with row order's" with scenarios {
-  tile = valley(64, 64)
+  tile = valley(128, 128)
   size_by_rows = 21 + 9 + tile_codec.encode(tile, :rows).size
   with_tool(() => {
     write_file("in", tile.bytes())
-    report = run_command("pack in out --columns 64 --rows 64 --no-data -9999").stderr
+    report = run_command("pack in out --columns 128 --rows 128 --no-data -9999").stderr
     size = read_file_bytes("out")?.size else panic("it was just packed")
-    expect report.starts_with("cells      64 x 64, 45 missing\ntiles      1, 1 in flood order\n")
+    expect report.starts_with("cells      128 x 128, 45 missing\ntiles      1, 1 in flood order\n")
     expect report.contains("row order  {size_by_rows.with_commas()} bytes")
     expect report.contains("packed     {size.with_commas()} bytes")
     expect report.contains("saved      {size_by_rows - size} bytes")

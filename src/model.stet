@@ -2,9 +2,11 @@
 import ./canvas { Canvas, Cell }
 import ./range_coder { Coder }
 import ./residuals { Residuals, Scale, miss_of, scale_for }
+import ./water { Water, looks_flat }
 
 pub type Model {
   residuals: Residuals,
+  water: Water,
 
   // The height that was coded last, which is the guess for a cell with no known neighbor.
   pub readonly last_height: i32 = 0,
@@ -15,7 +17,26 @@ pub type Model {
 
 type RecentMiss = Int where 0 <= it < 1 << 24
 
-pub fn Model.new() -> Model { Model { residuals: Residuals() } }
+pub fn Model.new() -> Model { Model { residuals: Residuals(), water: Water() } }
+
+// If the known cell `beside` is flat water, codes whether this one is level with it. Returns true
+// if so, and the cell is then known.
+pub inline fn Model.code_water<C: Coder>(
+  edit self,
+  edit coder: C,
+  edit canvas: Canvas,
+  cell: Cell,
+  beside: Int,
+) -> Bool {
+  if not canvas.flat[beside] { return false }
+  level = canvas.heights[beside]
+  if not @water.code(edit coder, canvas, cell, level) { return false }
+
+  canvas.settle(cell, level, 0)
+  canvas.flat[cell] = true
+  @last_height = level
+  true
+}
 
 // Judges how hard a cell is to guess, mostly by its neighbors, and a little by the latest cells.
 pub inline fn Model.scale_at(self, canvas: Canvas, cell: Cell) -> Scale {
@@ -34,6 +55,7 @@ pub inline fn Model.code_ground<C: Coder>(
   height = @residuals.code(edit coder, canvas.heights[cell], guess, scale)
   miss = miss_of(height, guess)
   canvas.settle(cell, height, miss)
+  if (miss == 0) & (height == @last_height) { canvas.flat[cell] = looks_flat(canvas, cell) }
   @last_height = height
   @recent_miss += 16 * Int(miss) - ((@recent_miss + 15) >> 4)
 }

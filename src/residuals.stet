@@ -21,7 +21,7 @@ pub fn scale_for(expected_miss: Int) -> Scale {
   2 * (width - 4) + ((spread >> (width - 2)) & 1)
 }
 
-fn noise_bits(scale: Scale) -> BitCount { max(scale / 2 - 2, 0) }
+fn noise_bits(scale: Scale) -> BitCount { max(scale - 3, 0) / 2 }
 
 // The differences 0, -1, 1, -2… have the codes 0, 1, 2, 3… The subtraction wraps, so that the
 // difference between any two heights fits.

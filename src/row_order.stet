@@ -1,6 +1,6 @@
 // Plain row order: left to right and top to bottom, guessing that a cell lies on the plane through
 // the three before it.
-import ./canvas { Canvas, Cell, Neighbor, cell_at }
+import ./canvas { Canvas, Cell, Neighbor, cell_at, stride }
 import ./model { Model }
 import ./range_coder { Coder }
 
@@ -10,6 +10,10 @@ pub fn code<C: Coder>(edit coder: C, edit canvas: Canvas) {
     for column in 0..canvas.frame.columns {
       cell = cell_at(column, row)
       if not canvas.surveyed[cell] { continue }
+
+      beside = cell + if canvas.flat[cell - 1] { -1 } else { -stride }
+      if model.code_water(edit coder, edit canvas, cell, beside) { continue }
+
       guess = plane_guess(canvas, cell) else model.last_height
       model.code_ground(edit coder, edit canvas, cell, guess, model.scale_at(canvas, cell))
     }

@@ -43,11 +43,23 @@ test "holes are cheap" {
 }
 
 test "a valley goes in flood order, and a tilted plane or a tie in row order" {
-  packed = pack(valley(64, 64))
+  packed = pack(valley(128, 128))
   expect packed.order == :flood and packed.stream.size < packed.size_by_rows
   expect pack(tile_of(64, 64, (x, y) => 700 * x - 300 * y)).order == :rows
 
   all_hole = tile_of(1, 1, (_, _) => Int(hole))
   expect encode(all_hole, :flood).size == encode(all_hole, :rows).size
   expect pack(all_hole).order == :rows
+}
+
+test "flat water is cheap" {
+  order = each(Order.all)
+  expect encode(tile_of(128, 128, (_, _) => 41_400), order).size <= 20
+
+  // Beside a rough bank, three thousand more cells of water cost only a few bytes.
+  var rng = random.new(3)
+  bank = List.filled_by(256 * 4, at => 41_500 + 150 * (at / 256) + rng.below(60))
+  with_water = tile_of(256, 20, (x, y) => if y < 16 { 41_400 } else { bank[256 * (y - 16) + x] })
+  less_water = tile_of(256, 8, (x, y) => if y < 4 { 41_400 } else { bank[256 * (y - 4) + x] })
+  expect encode(with_water, order).size <= encode(less_water, order).size + 8
 }
