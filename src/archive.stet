@@ -6,6 +6,8 @@
 //   4 bytes  the rows
 //   1 byte   1 if a value stands for holes, and otherwise 0
 //   4 bytes  that value, or 0
+//   2 bytes  the size of a text grid's own header, or 0 for a raw grid
+//   that header
 //   4 bytes  the CRC-32 of the above
 //
 // Then each tile, in row order:
@@ -23,7 +25,7 @@ import ./tile { Frame, Tile, max_side }
 import ./tile_codec { Order }
 
 const magic = "TPU1"
-const header_size = 21
+const fixed_header_size = 19
 const tile_header_size = 9
 
 // No cell takes as much as 12 bytes, even if each of its bits and symbols is a total surprise.
@@ -50,6 +52,8 @@ pub fn header_of(grid: Grid) -> List<u8> {
   bytes.put_le32(u32(grid.rows))
   bytes.push(if grid.no_data is none { 0 } else { 1 })
   bytes.put_le32(u32.wrap(grid.no_data else 0))
+  bytes.put_le16(u16(grid.header.size))
+  bytes.extend(grid.header)
   bytes.put_le32(crc.crc32(0, bytes))
   bytes
 }
@@ -87,13 +91,17 @@ pub fn open(take input: io.Reader) -> Reader {
   _ = input.fill(magic.size)
   if not input.buffered().starts_with(magic) { fail Damaged.not_an_archive }
 
-  header = read_exactly(edit input, header_size)
-  checksum = crc.crc32(0, header[..17])
-  if header.load_le32(17) != checksum or header[12] > 1 { fail Damaged.bad_header }
+  fixed = read_exactly(edit input, fixed_header_size)
+  header = read_exactly(edit input, fixed.load_le16(17))
+  checksum = crc.crc32(crc.crc32(0, fixed), header)
+  if read_exactly(edit input, 4).load_le32(0) != checksum { fail Damaged.bad_header }
+
+  if fixed[12] > 1 { fail Damaged.bad_header }
   grid = Grid {
-    columns: Length.of(header.load_le32(4)) else fail Damaged.bad_header,
-    rows: Length.of(header.load_le32(8)) else fail Damaged.bad_header,
-    no_data: if header[12] == 1 { i32.wrap(header.load_le32(13)) } else { none },
+    columns: Length.of(fixed.load_le32(4)) else fail Damaged.bad_header,
+    rows: Length.of(fixed.load_le32(8)) else fail Damaged.bad_header,
+    no_data: if fixed[12] == 1 { i32.wrap(fixed.load_le32(13)) } else { none },
+    header,
   }
 
   Reader { grid, input, checksum }

@@ -3,7 +3,7 @@ import ./terrain { hole, tile_of, valley }
 
 with Fs, Disk, FileInfo, FileControl = FakeDisk.new()
 
-const sample_grid = Grid { columns: 260, rows: 2, no_data: hole }
+const sample_grid = Grid { columns: 260, rows: 2, no_data: hole, header: copy "dx 1\n".bytes }
 
 fn sample_tiles() -> List<Tile> { [tile_of(256, 2, (x, y) => 5 * x - y), valley(4, 2)] }
 
@@ -60,13 +60,13 @@ test "no flipped bit gives wrong heights" {
 }
 
 test "tiles that have changed places are refused" {
-  grid = Grid { columns: 512, rows: 1, no_data: hole }
+  grid = Grid { ..sample_grid, columns: 512, rows: 1 }
   parts = parts_of(grid, [tile_of(256, 1, (x, _) => x), tile_of(256, 1, (x, _) => -x)], :rows)
-  expect read_tiles(parts[0] + parts[2] + parts[1]) fails Damaged.bad_tile(21)
+  expect read_tiles(parts[0] + parts[2] + parts[1]) fails Damaged.bad_tile(28)
 }
 
 test "a stream's size is checked before it's read" {
   var bytes = sample()
-  bytes.store_le32(header_size + 1, u32.max_value())
-  expect read_tiles(bytes) fails Damaged.bad_tile(21)
+  bytes.store_le32(28 + 1, u32.max_value())
+  expect read_tiles(bytes) fails Damaged.bad_tile(28)
 }

@@ -3,7 +3,14 @@ import ./tile { Frame, Side, max_side }
 
 pub type Length = Int where 1 <= it < 1 << 31
 
-pub data Grid { columns: Length, rows: Length, no_data: i32? }
+pub const max_header_size = 65_535
+
+// The header of a text grid, exactly as it was written. A raw grid's is empty.
+pub type Header = List<u8> where it.size <= max_header_size
+
+pub data Grid { columns: Length, rows: Length, no_data: i32?, header: Header = [] }
+
+pub fn Grid.is_text(self) -> Bool { not @header.is_empty() }
 
 pub fn Grid.cell_count(self) -> Int { @columns * @rows }
 

@@ -31,7 +31,7 @@ test "a raw grid is restored, whatever its edges cut off" with scenarios {
 
 test "the report compares the archive's real size with row order's" with scenarios {
   tile = valley(128, 128)
-  size_by_rows = 21 + 9 + tile_codec.encode(tile, :rows).size
+  size_by_rows = 23 + 9 + tile_codec.encode(tile, :rows).size
   with_tool(() => {
     write_file("in", tile.bytes())
     report = run_command("pack in out --columns 128 --rows 128 --no-data -9999").stderr
@@ -60,7 +60,7 @@ test "a damaged archive unpacks to nothing" with scenarios {
     var bytes = read_file_bytes("out") else panic("it was just packed")
     bytes[bytes.size - 10] ^= 1
     write_file("out", bytes)
-    expect run_command("unpack out back") == refused(1, "the tile at byte 21 is damaged")
+    expect run_command("unpack out back") == refused(1, "the tile at byte 23 is damaged")
     expect run_command("unpack small.raw back") == refused(1, "this isn't an uphill archive")
     expect read_file_bytes("back") is none
   })

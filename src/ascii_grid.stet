@@ -1,0 +1,100 @@
+// An ESRI ASCII grid: a header of lines such as `ncols 800`, and then the cells as decimal numbers.
+import ./grid { Grid, Length, max_header_size }
+
+// Only three of these matter here. The header is kept as it's written, so the others survive too.
+type Key =
+  | ncols
+  | nrows
+  | nodata_value
+  | xllcorner
+  | yllcorner
+  | xllcenter
+  | yllcenter
+  | cellsize
+  | dx
+  | dy
+
+pub type BadHeader = missing | repeated(Key) | bad_size(Key) | bad_no_data | too_long
+
+pub BadHeader is Shown {
+  fn text(self) -> LogLine {
+    match self {
+      :missing => "this isn't an ESRI ASCII grid. For a raw grid, give --columns and --rows"
+      :repeated(key) => "the header has {key.name} twice"
+      :bad_size(key) => "the header needs {key.name}, from 1 to 2147483647"
+      :bad_no_data => "NODATA_value has to be a whole number that fits in 32 bits"
+      :too_long => "the header is longer than 64 KiB"
+    }
+  }
+}
+
+// Returns the grid that a file begins by describing. Its header ends before the first line that
+// isn't blank and doesn't begin with a key.
+pub fn parse_header(start: [u8]) -> Grid {
+  var values = Map<Key, [u8]>()
+  var rest = start.strip_prefix(byte_order_mark) else start
+  while rest.find('\n') is some(end) {
+    line = rest[..end].trim()
+    if line.words().first() is some(word) {
+      key = Key.from_name(word.utf8_lossy().lower_ascii()) else break
+      if values.has(key) { fail BadHeader.repeated(key) }
+      values[key] = line[word.size..].trim()
+    }
+
+    rest = rest[end + 1..]
+  }
+
+  if values.is_empty() { fail BadHeader.missing }
+  header = start[..start.size - rest.size]
+  if header.size > max_header_size { fail BadHeader.too_long }
+
+  Grid {
+    columns: length_of(values, :ncols),
+    rows: length_of(values, :nrows),
+    no_data: no_data_of(values),
+    header: copy header,
+  }
+}
+
+const byte_order_mark: [u8; 3] = [0xEF, 0xBB, 0xBF]
+
+fn length_of(values: Map<Key, [u8]>, key: Key) -> Length {
+  number = values.get(key)?.to_int() else fail BadHeader.bad_size(key)
+  Length.of(number) else fail BadHeader.bad_size(key)
+}
+
+fn no_data_of(values: Map<Key, [u8]>) -> i32? {
+  text = try values.get(:nodata_value)
+  parse_cell(text) else fail BadHeader.bad_no_data
+}
+
+// Some tools write whole numbers as 41400.0, so a fraction is allowed if it's all zeros.
+pub inline fn parse_cell(word: [u8]) -> i32? {
+  if word.to_int() is some(number) { return i32.of(number) }
+  (whole, fraction) = word.cut('.')
+  if not (try fraction).all(digit => digit == '0') { return none }
+  i32.of(try whole.to_int())
+}
+
+// Writes cells with a space between them, and each row on a line that ends as the header's does.
+pub type Writer { columns: Length, ends_with_crlf: Bool, column: Size = 0 }
+
+pub fn Writer.new(grid: Grid) -> Writer {
+  Writer { columns: grid.columns, ends_with_crlf: grid.header.ends_with("\r\n") }
+}
+
+pub fn Writer.write(edit self, cells: [i32]) -> List<u8> {
+  var text = List<u8>()
+  for cell in cells {
+    text.extend_number(cell, 10)
+    @column += 1
+    if @column < @columns {
+      text.push(' ')
+    } else {
+      text.extend(if @ends_with_crlf { "\r\n" } else { "\n" })
+      @column = 0
+    }
+  }
+
+  text
+}

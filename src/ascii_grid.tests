@@ -1,0 +1,45 @@
+const header = "ncols 3\nnrows 2\nxllcorner 402000.25\nyllcorner 310000\ncellsize 0.5\n"
+
+fn grid_of(text: Str, no_data: i32?) -> Grid {
+  Grid { columns: 3, rows: 2, no_data, header: copy text.bytes }
+}
+
+test "a header is kept as it's written, up to the first cell" {
+  expect parse_header("{header}1 2 3\n4 5 6\n") == grid_of(header, none)
+
+  odd = "\u{FEFF}NROWS\t2\r\n\r\n  NCols   3 \r\nNODATA_value -9999.0\r\n"
+  expect parse_header("{odd}-9999 2 3 4 5 6") == grid_of(odd, -9999)
+}
+
+test "a header that can't be trusted is refused" {
+  expect parse_header("") fails :missing
+  expect parse_header("1 2 3\n") fails :missing
+  expect parse_header("ncols 3\n1 2 3\n") fails :bad_size(:nrows)
+  expect parse_header("ncols 0\nnrows 1\n") fails :bad_size(:ncols)
+  expect parse_header("ncols 2147483648\nnrows 1\n") fails :bad_size(:ncols)
+  expect parse_header("ncols 3 nrows 1\n") fails :bad_size(:ncols)
+  expect parse_header("{header}ncols 4\n") fails :repeated(:ncols)
+  expect parse_header("{header}nodata_value -3.4e38\n") fails :bad_no_data
+  expect parse_header(header + "\n".repeat(70_000)) fails :too_long
+}
+
+test parse_cell {
+  "-2147483648" => -2147483648
+  "2147483647"  => 2147483647
+  "+007"        => 7
+  "41400.000"   => 41_400
+  "2147483648"  => none
+  "41400.5"     => none
+  "1.0e3"       => none
+  ".0"          => none
+  "-"           => none
+  "nan"         => none
+}
+
+test "rows end where they should, however the cells are handed over" {
+  var writer = Writer(grid_of(header, none))
+  expect writer.write([1, -2]) + writer.write([3, 4, 5, 6]) == "1 -2 3\n4 5 6\n".bytes
+
+  var windows = Writer(grid_of("ncols 3\r\n", none))
+  expect windows.write([1, 2, 3]) == "1 2 3\r\n".bytes
+}
