@@ -2,6 +2,7 @@
 import cli
 import io
 import ./archive
+import ./ascii_grid
 import ./grid { Grid, Length }
 import ./grid_file
 import ./packing
@@ -13,10 +14,12 @@ type Command =
   | unpack(archive: cli.FileOrDash, grid: cli.FileOrDash)  // restore a grid
 
 data RawOptions {
-  columns: Length,  // the width of a raw grid of little-endian 32-bit heights
-  rows: Length,     // its height
-  no_data: i32?,    // the number that stands for a missing cell in it
+  columns: Length?,  // read a raw grid of little-endian 32-bit heights, this wide
+  rows: Length?,     // and this tall. Without these, GRID is an ESRI ASCII grid
+  no_data: i32?,     // the number that stands for a missing cell in a raw grid
 }
+  where (columns is none) == (rows is none), "--columns and --rows go together",
+    no_data is none or columns is not none, "--no-data is only for a raw grid"
 
 Command is cli.Cli
 
@@ -28,10 +31,16 @@ fn refuse_to_replace(input: cli.FileOrDash, output: cli.FileOrDash) {
   }
 }
 
+fn open_grid(take input: io.Reader, options: RawOptions) -> grid_file.Reader {
+  (some(columns), some(rows)) =
+    (options.columns, options.rows) else return grid_file.open_text(input)
+
+  grid_file.open_raw(input, Grid { columns, rows, no_data: options.no_data })
+}
+
 fn pack(input: cli.FileOrDash, output: cli.FileOrDash, options: RawOptions) {
   refuse_to_replace(input, output)
-  grid = Grid { columns: options.columns, rows: options.rows, no_data: options.no_data }
-  var source = grid_file.open_raw(io.reader_or_stdin(input.path()), grid)
+  var source = open_grid(io.reader_or_stdin(input.path()), options)
   var report = ""
   io.save_or_print(output.path(), add => { report = packing.pack(edit source, add).report() })
 
@@ -56,6 +65,7 @@ fn main() -> u8 {
   command = cli.read<Command>("uphill") catch e { return cli.report(e) }
   run(command) catch failure {
     return match failure {
+      ascii_grid.BadHeader(problem) => io.report(1, "uphill: {problem}")
       grid_file.BadGrid(problem) => io.report(1, "uphill: {problem}")
       archive.Damaged(problem) => io.report(1, "uphill: {problem}")
       SameFile(_) => io.report(2, "uphill: the output would replace the input")

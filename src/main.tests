@@ -29,6 +29,33 @@ test "a raw grid is restored, whatever its edges cut off" with scenarios {
   })
 }
 
+const small_text = "ncols 3\nnrows 2\ncellsize 0.5\nNODATA_value -9999\n41400 41400 -9999\n-5 0 7\n"
+
+test "a text grid is restored" with scenarios {
+  text = each(small_text, "NCOLS 2\r\nNROWS 2\r\n-2147483648 2147483647\r\n-9999 0\r\n")
+  with_tool(() => {
+    expect run_command("pack - out", input: text).exit_code == 0
+    expect run_command("unpack out -") == CommandResult { stdout: text }
+  })
+}
+
+test "a text grid keeps its heights, but not its spacing" with scenarios {
+  with_tool(() => {
+    expect run_command("pack - out", input: "ncols  2\nnrows  2\n +1.0\t02\n\n3\n4").exit_code == 0
+    expect run_command("unpack out -").stdout == "ncols  2\nnrows  2\n1 2\n3 4\n"
+  })
+}
+
+test "a text grid that would lose something is refused" with scenarios {
+  with_tool(() => {
+    expect run_command("pack - out", input: small_text.replace("-5", "41.4"))
+      == refused(1, "row 2, column 1 isn't a whole number of millimeters that fits in 32 bits")
+    expect run_command("pack small.raw out")
+      == refused(1, "this isn't an ESRI ASCII grid. For a raw grid, give --columns and --rows")
+    expect read_file_bytes("out") is none
+  })
+}
+
 test "the report compares the archive's real size with row order's" with scenarios {
   tile = valley(128, 128)
   size_by_rows = 23 + 9 + tile_codec.encode(tile, :rows).size
@@ -72,6 +99,8 @@ test "mistakes on the command line exit with 2" with scenarios {
     expect run_command("pack small.raw ./small.raw --columns 5 --rows 4")
       == refused(2, "the output would replace the input")
     expect run_command("pack small.raw out --columns 0 --rows 4").exit_code == 2
+    expect run_command("pack small.raw out --columns 5").exit_code == 2
+    expect run_command("pack small.raw out --no-data 0").exit_code == 2
   })
 }
 

@@ -4,7 +4,6 @@ import ./archive
 import ./band { Band }
 import ./grid { side_at }
 import ./grid_file
-import ./raw_grid
 import ./savings { Savings }
 import ./tile { max_side }
 import ./tile_codec
@@ -32,13 +31,15 @@ pub fn pack(edit source: grid_file.Reader, add: fn([u8]) fails io.Error) -> Savi
 
 pub fn unpack(edit source: archive.Reader, add: fn([u8]) fails io.Error) {
   grid = source.grid
-  var band = Band(grid.columns)
+  add(grid.header)
+
+  var band = Band(grid.columns), writer = grid_file.Writer(grid)
   for top in 0..grid.rows by max_side {
     for left in 0..grid.columns by max_side {
       band.put_tile(left, source.next_tile(grid.frame_at(left, top)))
     }
 
-    band.drain(side_at(top, grid.rows), cells => add(raw_grid.to_bytes(cells)))
+    band.drain(side_at(top, grid.rows), cells => add(writer.write(cells)))
   }
 
   source.finish()

@@ -1,0 +1,40 @@
+import system { FakeDisk }
+
+with Fs, Disk, FileInfo, FileControl = FakeDisk.new()
+
+fn read_text(text: Str) -> List<i32> {
+  Fs.files["grid"] = copy text.bytes
+  var reader = open_text(io.reader("grid"))
+  cells = reader.next_cells(1) + reader.next_cells(reader.grid.cell_count() - 1)
+  reader.finish()
+  cells
+}
+
+const two_by_two = "ncols 2\nnrows 2\n"
+
+table Gap | text: Str {
+  space   | " "
+  tab     | "\t"
+  lf      | "\n"
+  crlf    | " \r\n\r\n"
+}
+
+test "cells are read however they're spaced" (cells: [i32; 4], gaps: [Gap; 4], end: Gap?) {
+  var text = copy two_by_two
+  for k, cell in cells { text.add("{gaps[k].text}{cell}") }
+  expect read_text(text + (end?.text else "")) == cells.list()
+}
+
+test "a number that straddles the end of a window is read whole" {
+  padding = " ".repeat(window - each(1..=8))
+  expect read_text("{two_by_two}1 {padding}123456 3{padding}  4{padding}{padding}")
+    == [1, 123_456, 3, 4]
+}
+
+test "a grid that isn't what its header says is refused" {
+  expect read_text("{two_by_two}1 2 3\n") fails BadGrid.too_few_cells(2, 2)
+  expect read_text("{two_by_two}1 2 3 4 5") fails BadGrid.too_many_cells(2, 2)
+  expect read_text("{two_by_two}1 2\n3.5 4") fails BadGrid.bad_cell(1, 2)
+  expect read_text("{two_by_two}1 2147483648\n3 4") fails BadGrid.bad_cell(2, 1)
+  expect read_text("{two_by_two}1 2 3 {"9".repeat(3 * window)}") fails BadGrid.bad_cell(2, 2)
+}
