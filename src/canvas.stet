@@ -7,7 +7,7 @@ import ./tile { Frame, Tile, max_side }
 // A margin of unsurveyed cells lets every cell look at its neighbors without testing for an edge.
 const margin = 2
 pub const stride = max_side + 2 * margin
-const area = stride * stride
+pub const area = stride * stride
 
 // The position of one of a tile's cells in a Canvas's lists. Positions rise in row order.
 pub type Cell = Int where margin * stride + margin <= it < area - margin * stride - margin
@@ -47,25 +47,25 @@ pub fn Neighbor.offset(self) -> Int { @dy * stride + @dx }
 // How far a prediction was off, in millimeters. Anything larger counts as the largest.
 pub type Miss = u16
 
+// Every tile gets room for the largest, so that no Cell or neighbor of one needs a bounds check.
 pub type Canvas {
   pub readonly frame: Frame,
-  pub readonly heights: List<i32>,
-  pub surveyed: List<Bool>,
-  pub flat: List<Bool>,  // the known cells that are taken for flat water
+  pub readonly heights: Box<[i32; area]>,
+  pub surveyed: Box<[Bool; area]>,
+  pub flat: Box<[Bool; area]>,  // the known cells that are taken for flat water
 
   // For each cell, the low 12 bits are its known neighbors, and the rest add up their misses.
-  around: List<u32>,
-} where heights.size == surveyed.size == flat.size == around.size, around.size <= area
+  around: Box<[u32; area]>,
+}
 
 // Returns a canvas to unpack into.
 pub fn Canvas.new(frame: Frame) -> Canvas {
-  size = (frame.rows + 2 * margin) * stride
   Canvas {
     frame,
-    heights: List.filled(size, i32(0)),
-    surveyed: List.filled(size, false),
-    flat: List.filled(size, false),
-    around: List.filled(size, u32(0)),
+    heights: Box.of([i32(0); area]),
+    surveyed: Box.of([false; area]),
+    flat: Box.of([false; area]),
+    around: Box.of([u32(0); area]),
   }
 }
 
@@ -119,7 +119,10 @@ pub inline fn Canvas.settle(edit self, cell: Cell, height: i32, miss: Miss) {
   for k in 0..neighbor_count {
     neighbor = Neighbor.all[k]
     news = ((u32(miss) * neighbor.say) << neighbor_count) | u32(neighbor.bit())
-    @around[cell - neighbor.offset()] += news
+
+    // This never wraps, since the says add up to 16 and a miss has 16 bits.
+    edit word = @around[cell - neighbor.offset()]
+    word = word +% news
   }
 }
 

@@ -26,15 +26,14 @@ pub const symbol_precision = 15
 
 pub type Symbol = Int where 0 <= it < symbol_count
 
-// One short of 2^15, so that the starts fit in signed 16-bit vector lanes.
-const slot_count = 32767
+const slot_count = 1 << symbol_precision
 
-// Symbol s owns the slots from starts[s] up to starts[s + 1].
-pub type SymbolOdds { starts: [i16; 17], seen: u8 = 0 }
+// Each symbol owns the slots from its start up to the next one's. The starts make up one vector.
+pub type SymbolOdds { starts: [i16; symbol_count], seen: u8 = 0 }
 
 // At first, each symbol is three quarters as likely as the one before it.
 pub fn SymbolOdds.new() -> SymbolOdds {
-  var starts = [i16(slot_count); 17], left = slot_count
+  var starts = [i16(0); symbol_count], left = slot_count
   for symbol in 0..symbol_count {
     starts[symbol] = i16(slot_count - left)
     left -= left / 4
@@ -45,7 +44,10 @@ pub fn SymbolOdds.new() -> SymbolOdds {
 
 pub fn SymbolOdds.start(self, symbol: Symbol) -> u64 { u64(@starts[symbol]) }
 
-pub fn SymbolOdds.width(self, symbol: Symbol) -> u64 { u64(@starts[symbol + 1] - @starts[symbol]) }
+pub fn SymbolOdds.width(self, symbol: Symbol) -> u64 {
+  end = if symbol + 1 < symbol_count { Int(@starts[symbol + 1]) } else { slot_count }
+  u64(end - @starts[symbol])
+}
 
 pub inline fn SymbolOdds.symbol_at(self, slot: i16) -> Symbol {
   var passed: u32 = 0
@@ -73,7 +75,9 @@ fn certain_starts() -> [[i16; 16]; 16] {
 pub inline fn SymbolOdds.learn(edit self, symbol: Symbol) {
   rate = 4 + (Int(@seen) >> 4).bit_width()
   if @seen < 255 { @seen += 1 }
-  for k in 0..symbol_count {
-    @starts[k] = @starts[k] +% ((certain[symbol][k] -% @starts[k]) >> rate)
-  }
+
+  // Working on a local copy keeps it in a vector register.
+  var starts = @starts, goal = certain[symbol]
+  for k in 0..symbol_count { starts[k] = starts[k] +% ((goal[k] -% starts[k]) >> rate) }
+  @starts = starts
 }

@@ -9,11 +9,10 @@ pub data Slope { sharp: Int, smooth: Int }
 pub inline fn slope_at(canvas: Canvas, cell: Cell) -> Slope {
   weights = kriging.weights[canvas.known_around(cell)]
   var sharp = 0, smooth = 0
-  for k in 0..neighbor_count {
-    height = Int(canvas.height_of(cell, Neighbor.all[k]))
-    sharp += Int(weights.sharp[k]) * height
-    smooth += Int(weights.smooth[k]) * height
-  }
+  var heights = [0; neighbor_count]
+  for k in 0..neighbor_count { heights[k] = Int(canvas.height_of(cell, Neighbor.all[k])) }
+  for k in 0..neighbor_count { sharp += Int(weights.sharp[k]) * heights[k] }
+  for k in 0..neighbor_count { smooth += Int(weights.smooth[k]) * heights[k] }
 
   Slope { sharp, smooth }
 }
