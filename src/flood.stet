@@ -1,21 +1,28 @@
 // Visits a tile's surveyed cells in the order that rising water would.
 //
-// Water wells up at the spring. It always spreads from the lowest known cell, to each of that
-// cell's eight neighbors that's not yet known, in row order. It can't cross a hole, so when it has
-// nowhere left to go, it wells up again at the first unknown cell in row order.
+// Water wells up at the spring. It always spreads from the lowest known cell, or of several, from
+// the one that it reached first. It goes to each of that cell's eight neighbors that's not yet
+// known, in row order. It can't cross a hole, so when it has nowhere left to go, it wells up again
+// at the first unknown cell in row order.
 import ./canvas { Canvas, Cell, Neighbor, cell_at, ring_size, stride }
 import ./frontier { Frontier }
 
 // `reach` is given each cell and the one that the water came from, and has to settle the cell.
 pub inline fn each_cell(edit canvas: Canvas, spring: Cell, reach: fn(edit Canvas, Cell, Cell?)) {
   rings = surveyed_rings(canvas.surveyed)
-  var frontier = Frontier(), source = spring, searched = 0
-  loop {
-    if canvas.is_waiting(source) {
-      reach(edit canvas, source, none)
-      frontier.add(canvas.heights[source], source)
-    }
+  var searched = 0
 
+  // The spring is waiting, unless the tile is all hole or the stream is damaged.
+  var source = if canvas.is_waiting(spring) {
+    spring
+  } else {
+    next_waiting(canvas, edit searched) else return
+  }
+
+  reach(edit canvas, source, none)
+  var frontier = Frontier(canvas.heights[source])
+  loop {
+    frontier.add(canvas.heights[source], source)
     while frontier.take_lowest() is some(from) {
       var waiting = Int(rings[from]) & ~canvas.known_around(from)
       while waiting != 0 {
@@ -31,6 +38,7 @@ pub inline fn each_cell(edit canvas: Canvas, spring: Cell, reach: fn(edit Canvas
     }
 
     source = next_waiting(canvas, edit searched) else return
+    reach(edit canvas, source, none)
   }
 }
 

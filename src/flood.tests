@@ -22,7 +22,8 @@ fn plain_order(tile: Tile) -> List<Int> {
   var unknown = List.filled_by(tile.cells.size, at => at).filter(at => tile.cells[at] != hole)
   var order = List<Int>(), shore = List<Int>()
   while not unknown.is_empty() {
-    reached: List<Int> = if shore.find_min_by(at => (tile.cells[at], at)) is some(lowest) {
+    level = shore.map(at => tile.cells[at]).min()
+    reached: List<Int> = if shore.find_where(at => tile.cells[at] == level) is some(lowest) {
       from = shore.remove(lowest)
       unknown.filter(at => {
         (at % columns - from % columns).abs() <= 1 and (at / columns - from / columns).abs() <= 1

@@ -7,6 +7,7 @@ import ./water { Water, looks_flat }
 pub type Model {
   residuals: Residuals,
   water: Water,
+  water_level: i32? = none,  // that of the flat water that was found last
 
   // The height that was coded last, which is the guess for a cell with no known neighbor.
   pub readonly last_height: i32 = 0,
@@ -55,7 +56,14 @@ pub inline fn Model.code_ground<C: Coder>(
   height = @residuals.code(edit coder, canvas.heights[cell], guess, scale)
   miss = miss_of(height, guess)
   canvas.settle(cell, height, miss)
-  if (miss == 0) & (height == @last_height) { canvas.flat[cell] = looks_flat(canvas, cell) }
+
+  // A cell at the shore is guessed badly, but it's still water if it's at the water's level.
+  if @water_level == height
+      or ((miss == 0) & (height == @last_height) and looks_flat(canvas, cell)) {
+    canvas.flat[cell] = true
+    @water_level = height
+  }
+
   @last_height = height
   @recent_miss += 16 * Int(miss) - ((@recent_miss + 15) >> 4)
 }

@@ -56,10 +56,10 @@ test "flat water is cheap" {
   order = each(Order.all)
   expect encode(tile_of(128, 128, (_, _) => 41_400), order).size <= 20
 
-  // Beside a rough bank, three thousand more cells of water cost only a few bytes.
+  // Below a rough bank, three thousand more cells of water cost only a few bytes.
   var rng = random.new(3)
-  bank = List.filled_by(256 * 4, at => 41_500 + 150 * (at / 256) + rng.below(60))
-  with_water = tile_of(256, 20, (x, y) => if y < 16 { 41_400 } else { bank[256 * (y - 16) + x] })
-  less_water = tile_of(256, 8, (x, y) => if y < 4 { 41_400 } else { bank[256 * (y - 4) + x] })
+  bank = List.filled_by(256 * 4, at => 41_950 - 150 * (at / 256) + rng.below(60))
+  with_water = tile_of(256, 20, (x, y) => if y < 4 { bank[256 * y + x] } else { 41_400 })
+  less_water = tile_of(256, 8, (x, y) => if y < 4 { bank[256 * y + x] } else { 41_400 })
   expect encode(with_water, order).size <= encode(less_water, order).size + 8
 }
