@@ -1,4 +1,4 @@
-// The command line: uphill pack and uphill unpack.
+// The command line: uphill pack, unpack and check.
 import cli
 import io
 import ./archive
@@ -12,6 +12,7 @@ type Command =
   // pack a grid, and report the savings
   | pack(grid: cli.FileOrDash, archive: cli.FileOrDash, RawOptions)
   | unpack(archive: cli.FileOrDash, grid: cli.FileOrDash)  // restore a grid
+  | check(archive: cli.FileOrDash)  // test that an archive restores what was packed
 
 data RawOptions {
   columns: Length?,  // read a raw grid of little-endian 32-bit heights, this wide
@@ -54,10 +55,17 @@ fn unpack(input: cli.FileOrDash, output: cli.FileOrDash) {
   io.save_or_print(output.path(), add => packing.unpack(edit source, add))
 }
 
+fn check(input: cli.FileOrDash) {
+  var source = archive.open(io.reader_or_stdin(input.path()))
+  packing.check(edit source)
+  Console.print("ok: {source.grid.columns} x {source.grid.rows} cells")
+}
+
 fn run(command: Command) {
   match command {
     :pack(input, output, options) => pack(input, output, options)
     :unpack(input, output) => unpack(input, output)
+    :check(input) => check(input)
   }
 }
 

@@ -81,12 +81,19 @@ test "a raw grid of the wrong size is refused, and the old archive is kept" with
   })
 }
 
-test "a damaged archive unpacks to nothing" with scenarios {
+test "a damaged archive fails its check, and unpacks to nothing" with scenarios {
   with_tool(() => {
     expect run_command(pack_small).exit_code == 0
+    expect run_command("check out") == CommandResult { stdout: "ok: 5 x 4 cells\n" }
+
     var bytes = read_file_bytes("out") else panic("it was just packed")
+    expect run_command("check -", input: bytes[..40]) == refused(1, "the archive is cut short")
+    expect run_command("check -", input: bytes + [0]).exit_code == 1
+    expect run_command("unpack - back", input: bytes + [0]).exit_code == 1
+
     bytes[bytes.size - 10] ^= 1
     write_file("out", bytes)
+    expect run_command("check out") == refused(1, "the tile at byte 23 is damaged")
     expect run_command("unpack out back") == refused(1, "the tile at byte 23 is damaged")
     expect run_command("unpack small.raw back") == refused(1, "this isn't an uphill archive")
     expect read_file_bytes("back") is none

@@ -44,3 +44,13 @@ pub fn unpack(edit source: archive.Reader, add: fn([u8]) fails io.Error) {
 
   source.finish()
 }
+
+// Unpacks every tile and tests its checksum, but writes nothing.
+pub fn check(edit source: archive.Reader) {
+  grid = source.grid
+  for top in 0..grid.rows by max_side {
+    for left in 0..grid.columns by max_side { _ = source.next_tile(grid.frame_at(left, top)) }
+  }
+
+  source.finish()
+}
