@@ -30,6 +30,9 @@ const slot_count = 1 << symbol_precision
 
 // Each symbol owns the slots from its start up to the next one's. The starts make up one vector.
 pub type SymbolOdds { starts: [i16; symbol_count], seen: u8 = 0 }
+  // However one-sided the data has been, every symbol has a slot, and so can still be coded.
+  claim @starts[0] == 0
+  claim every k in 1..symbol_count { 0 <= @starts[k - 1] < @starts[k] }
 
 // At first, each symbol is three quarters as likely as the one before it.
 pub fn SymbolOdds.new() -> SymbolOdds {
@@ -45,11 +48,18 @@ pub fn SymbolOdds.new() -> SymbolOdds {
 pub fn SymbolOdds.start(self, symbol: Symbol) -> u64 { u64(@starts[symbol]) }
 
 pub fn SymbolOdds.width(self, symbol: Symbol) -> u64 {
+  claim result >= 1
+
   end = if symbol + 1 < symbol_count { Int(@starts[symbol + 1]) } else { slot_count }
   u64(end - @starts[symbol])
 }
 
 pub inline fn SymbolOdds.symbol_at(self, slot: i16) -> Symbol {
+  require slot >= 0
+
+  // The decoder finds the symbol that the encoder gave this slot to.
+  claim @start(result) <= slot < @start(result) + @width(result)
+
   var passed: u32 = 0
   for k in 0..symbol_count {
     passed |= if @starts[k] <= slot { u32(1) << k } else { 0 }
@@ -78,6 +88,27 @@ pub inline fn SymbolOdds.learn(edit self, symbol: Symbol) {
 
   // Working on a local copy keeps it in a vector register.
   var starts = @starts, goal = certain[symbol]
-  for k in 0..symbol_count { starts[k] = starts[k] +% ((goal[k] -% starts[k]) >> rate) }
+  for k in 0..symbol_count {
+    invariant every j in 0..k { starts[j] == toward(@starts[j], goal[j], rate) }
+    invariant every j in k..symbol_count { starts[j] == @starts[j] }
+
+    starts[k] = toward(starts[k], goal[k], rate)
+  }
+
+  prove every k in 1..symbol_count { starts[k - 1] < starts[k] } by {
+    moving_keeps_order(@starts[k - 1], @starts[k], goal[k - 1], goal[k], rate)
+  }
+
   @starts = starts
+}
+
+type Rate = Int where 0 <= it <= 8
+
+// Nothing here wraps for a start and a goal, since neither is negative.
+inline fn toward(start: i16, goal: i16, rate: Rate) -> i16 { start +% ((goal -% start) >> rate) }
+
+proof fn moving_keeps_order(low: i16, high: i16, low_goal: i16, high_goal: i16, rate: Rate) {
+  require 0 <= low < high, 0 <= low_goal < high_goal
+
+  claim toward(low, low_goal, rate) < toward(high, high_goal, rate) by { cases rate }
 }
