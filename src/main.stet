@@ -1,6 +1,7 @@
 // The command line: uphill pack, unpack and check.
 import cli
 import io
+import sockets
 import ./archive
 import ./ascii_grid
 import ./grid { Grid, Length }
@@ -69,17 +70,26 @@ fn run(command: Command) {
   }
 }
 
-fn main() -> u8 {
-  command = cli.read<Command>("uphill") catch e { return cli.report(e) }
+fn run_and_report(command: Command) -> u8 {
   run(command) catch failure {
     return match failure {
       ascii_grid.BadHeader(problem) => io.report(1, "uphill: {problem}")
       grid_file.BadGrid(problem) => io.report(1, "uphill: {problem}")
       archive.Damaged(problem) => io.report(1, "uphill: {problem}")
+      packing.Interrupted(_) => io.report(2, "uphill: interrupted")
       SameFile(_) => io.report(2, "uphill: the output would replace the input")
       io.Error(problem) => io.report(2, "uphill: {problem}")
     }
   }
 
   0
+}
+
+fn main() -> u8 {
+  command = cli.read<Command>("uphill") catch e { return cli.report(e) }
+
+  // Canceling the work, rather than dying at once, removes the output's unfinished temporary file.
+  (code, received) = sockets.until_signal([:int, :term, :hup], 5s, () => run_and_report(command))
+  if received is some(signal) { Signals.exit_with_signal(signal) }
+  code
 }
