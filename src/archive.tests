@@ -1,5 +1,6 @@
+import codec
 import system { FakeDisk }
-import ./terrain { hole, tile_of, valley }
+import ./terrain { hole, rugged, tile_of, valley }
 
 with Fs, Disk, FileInfo, FileControl = FakeDisk.new()
 
@@ -69,4 +70,17 @@ test "a stream's size is checked before it's read" {
   var bytes = sample()
   bytes.store_le32(28 + 1, u32.max_value())
   expect read_tiles(bytes) fails Damaged.bad_tile(28)
+}
+
+// Surveys are kept for years. Whatever changes these numbers also stops old archives from
+// unpacking, so it needs a new magic number, with today's decoder kept for the old one.
+test "the format hasn't changed" {
+  grid = Grid { columns: 2, rows: 1, no_data: hole }
+  expect codec.hex(header_of(grid)) == "54505531020000000100000001f1d8ffff00007d5264d0"
+
+  fingerprint = Order.all.map(order => {
+    crc.crc32(0, parts_of(sample_grid, [valley(128, 128), rugged(40, 40)], order).flatten())
+  })
+
+  expect fingerprint == [676_611_491, 4_129_763_624]
 }

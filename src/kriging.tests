@@ -1,3 +1,5 @@
+import crc
+
 // If an unknown cell had any weight, packing would guess from a height that unpacking lacks.
 test "only known neighbors have weight, and level ground is predicted to be level" {
   for known in 1..1 << neighbor_count {
@@ -12,6 +14,16 @@ test "a cell between two known ones is predicted to be halfway" {
   between = weights[Neighbor.left.bit() | Neighbor.right.bit()]
   expect between.sharp == [0, 0, 0, 2048, 2048, 0, 0, 0, 0, 0, 0, 0]
   expect between.smooth == between.sharp
+}
+
+test "the tables, which old archives rely on, haven't changed" {
+  var bytes = List<u8>()
+  for both in weights {
+    bytes.put_le16s(both.sharp, weight => u16.wrap(weight))
+    bytes.put_le16s(both.smooth, weight => u16.wrap(weight))
+  }
+
+  expect crc.crc32(0, bytes) == 4_115_910_132
 }
 
 test "solves a small system" {

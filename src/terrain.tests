@@ -21,6 +21,14 @@ pub fn valley(columns: Side, rows: Side) -> Tile {
   })
 }
 
+// Scattered holes, and cliffs of every size up to the largest.
+pub fn rugged(columns: Side, rows: Side) -> Tile {
+  var rng = random.new(8)
+  tile_of(columns, rows, (x, _) => {
+    if rng.below(3) == 0 { Int(hole) } else { Int(i32.wrap(rng.below(2 << (x % 32)))) }
+  })
+}
+
 // With so few kinds of cell, small tiles often have ties, water, islands and the widest jumps.
 pub table Patch | height: Int {
   missing       | -9999

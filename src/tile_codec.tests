@@ -1,5 +1,5 @@
 import random
-import ./terrain { Patchwork, ShortSide, hole, tile_of, valley }
+import ./terrain { Patchwork, ShortSide, hole, rugged, tile_of, valley }
 
 fn expect_round_trip(tile: Tile) {
   for order in Order.all {
@@ -21,6 +21,7 @@ test "noise of any strength is restored exactly" (seed: u32, columns: ShortSide,
 test "the widest, tallest and largest tiles are restored exactly" {
   (columns, rows) = each((256, 1), (1, 256), (256, 3), (256, 256))
   expect_round_trip(valley(columns, rows))
+  expect_round_trip(rugged(columns, rows))
 }
 
 test "any bytes decode without a panic" (bytes: List<u8>, order: Order, columns: ShortSide) {
