@@ -110,5 +110,5 @@ inline fn toward(start: i16, goal: i16, rate: Rate) -> i16 { start +% ((goal -% 
 proof fn moving_keeps_order(low: i16, high: i16, low_goal: i16, high_goal: i16, rate: Rate) {
   require 0 <= low < high, 0 <= low_goal < high_goal
 
-  claim toward(low, low_goal, rate) < toward(high, high_goal, rate) by { cases rate }
+  claim toward(low, low_goal, rate) < toward(high, high_goal, rate)
 }
