@@ -72,6 +72,15 @@ test "a stream's size is checked before it's read" {
   expect read_tiles(bytes) fails Damaged.bad_tile(28)
 }
 
+test "an impossible header is refused, even with the right checksum" {
+  // These are the columns, the rows, and whether a value stands for holes.
+  (at, byte) = each((4, u8(0)), (7, u8(128)), (8, u8(0)), (12, u8(2)))
+  var bytes = header_of(Grid { columns: 1, rows: 1, no_data: none })
+  bytes[at] = byte
+  bytes.store_le32(fixed_header_size, crc.crc32(0, bytes[..fixed_header_size]))
+  expect read_tiles(bytes) fails Damaged.bad_header
+}
+
 // Surveys are kept for years. Whatever changes these numbers also stops old archives from
 // unpacking, so it needs a new magic number, with today's decoder kept for the old one.
 test "the format hasn't changed" {
