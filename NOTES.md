@@ -1,8 +1,9 @@
 # Notes
 
 ## Open questions
-- **What is "plain row order"?** It's taken to be the usual way to code a height grid: row by row, predicting left + above - above left. It gets the same range coder, and the same treatment of water and holes, as flood order does.
+- **What is "plain row order"?** It's taken to be the usual way to code a height grid: row by row, predicting left + above - above left. It gets the same range coder, and the same treatment of water and holes, as flood order does. The savings against it are mostly due to flood order's wider predictor. In a prototype, row order with that same predictor came within about 1% of flood order, either way, on five of six made-up terrains. If the savings should measure the order alone, row order needs that predictor, and they'll be near zero.
 - **Which files does the firm keep?** The spec doesn't say. The command reads ESRI ASCII grids and raw 32-bit grids, which GIS tools can export.
+- **Should one year's survey predict the next?** The spec mentions yearly surveys, but says that each grid is coded. Each archive stands alone.
 
 ## Rules that must always hold
 1. Every height and every missing cell is restored exactly.
@@ -11,3 +12,13 @@
 4. A damaged archive is refused, and never unpacked to wrong heights.
 5. A run that fails leaves my files as they were.
 6. However large the grid is, only one tile of it is in memory.
+
+## Other rules
+- A height is a signed 32-bit number, which is about 2,147 km either way. One that doesn't fit, or has a fraction, is refused and never rounded. `41400.0` is accepted.
+- A grid has from 1 to 2,147,483,647 columns, and likewise rows. A file with too few or too many cells is refused.
+- A cell is missing if it equals the header's `NODATA_value`, or `--no-data`. Without one, every cell is a height, and is still restored exactly.
+- A text grid's header is restored byte for byte, and has to be under 64 KiB. Its cells come back as plain whole numbers with one space between them, a row to a line, and with the header's line ending.
+- The flood spreads to all eight touching cells. Of equal cells, it spreads first from the one that it reached first. It doesn't cross holes, and starts again at the first cell in row order that they cut off.
+- If both orders come to the same size, the tile uses row order.
+- An output replaces an existing file, but only once it's complete, and never the input. A pipe gets output as it's made, so there a failure shows only in the message and the exit code.
+- A damaged archive is refused whole. Its good tiles aren't salvaged.
