@@ -2,7 +2,6 @@
 //
 // The miss that's expected picks a scale. The scale says how many low bits are just noise, and are
 // written raw. What's above them is one symbol, whose odds are learned for each scale.
-import hint
 import ./canvas { Miss }
 import ./odds { SymbolOdds }
 import ./range_coder { BitCount, Coder }
@@ -60,10 +59,7 @@ pub inline fn Residuals.code<C: Coder>(
   code = to_code(height, guess)
   shift = noise_bits(scale)
   var high = u32(coder.symbol(edit @by_scale[scale], min(Int(code >> shift), escape)))
-  if high == escape {
-    hint.cold_path()
-    high = @code_large(edit coder, code >> shift)
-  }
+  if high == escape { high = @code_large(edit coder, code >> shift) }
 
   from_code((high <<% shift) | coder.raw(shift, code), guess)
 }
