@@ -1,4 +1,5 @@
 // These tests run the real main on a simulated machine.
+import crc
 import server/scenarios {
   CommandResult, check_all_or_nothing, read_file_bytes, run_command, write_file,
 }
@@ -117,5 +118,33 @@ test "whatever fails, an output is the old file or the whole new one" with scena
     expect run_command("pack small.raw packed --columns 4 --rows 5").exit_code == 0
     write_file("out", "old")
     check_all_or_nothing(command)
+  })
+}
+
+// The first release packed these, and the sizes and checksums are those of the files that it was
+// given. Never pack them again: if one stops unpacking, so do the archives that people have kept.
+
+// A text grid with CR LF, water, holes and an island. One full tile is in flood order, and three
+// smaller ones are in row order.
+const kept_river: [u8] = embed "../test/kept/river.tpu"
+
+// A raw grid in flood order, with ties both in the frontier's highest queues and above them.
+const kept_shaft: [u8] = embed "../test/kept/shaft.tpu"
+
+// A raw grid in row order, with jumps of every width, and 0 for its holes.
+const kept_extremes: [u8] = embed "../test/kept/extremes.tpu"
+
+fn expect_to_unpack(kept: [u8], size: Size, checksum: u32) {
+  write_file("kept", kept)
+  expect run_command("unpack kept back") == CommandResult {}
+  restored = read_file_bytes("back") else panic("it was just unpacked")
+  expect (restored.size, crc.crc32(0, restored)) == (size, checksum)
+}
+
+test "archives from the first release still unpack" with scenarios {
+  with_tool(() => {
+    expect_to_unpack(kept_river, 421_552, 0x389BDBA3)
+    expect_to_unpack(kept_shaft, 16_384, 0x526C3291)
+    expect_to_unpack(kept_extremes, 1_536, 0x2FE7AC87)
   })
 }
