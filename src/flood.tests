@@ -1,4 +1,4 @@
-import ./terrain { Patchwork, hole, tile_of, valley }
+import ./terrain { Landscape, Patchwork, hole, rugged, tile_of, valley }
 import ./tile { Tile }
 
 // Returns the positions in `tile.cells` in the order they're reached. As in unpacking, the canvas
@@ -42,6 +42,33 @@ fn plain_order(tile: Tile) -> List<Int> {
   order
 }
 
+// The plain flood again, with a heap, which makes it quick enough for a full tile.
+fn order_by_heap(tile: Tile) -> List<Int> {
+  (columns, rows) = (tile.frame.columns, tile.frame.rows)
+  surveyed = List.filled_by(tile.cells.size, at => at).filter(at => tile.cells[at] != hole)
+  spring = surveyed.min_by(at => (tile.cells[at], at)) else return []
+  var is_unknown = tile.cells.map(cell => cell != hole), order = List<Int>()
+  var shore = Heap<(i32, Int)>()  // each cell's height, and its place in the order
+  for source in [spring] + surveyed {
+    if not replace(edit is_unknown[source], false) { continue }
+    shore.push((tile.cells[source], order.size), (a, b) => a < b)
+    order.push(source)
+    while shore.pop((a, b) => a < b) is some((_, place)) {
+      (column, row) = (order[place] % columns, order[place] / columns)
+      for y in max(row - 1, 0)..min(row + 2, rows) {
+        for x in max(column - 1, 0)..min(column + 2, columns) {
+          at = y * columns + x
+          if not replace(edit is_unknown[at], false) { continue }
+          shore.push((tile.cells[at], order.size), (a, b) => a < b)
+          order.push(at)
+        }
+      }
+    }
+  }
+
+  order
+}
+
 test "water runs along a ditch before it climbs the bank" {
   heights = [
     9, 9, 9, 9, 9,
@@ -57,6 +84,7 @@ test "packing and unpacking both follow the plain flood" (patchwork: Patchwork) 
   tile = patchwork.tile()
   expect order_of(tile, hides_heights: false) == plain_order(tile)
   expect order_of(tile, hides_heights: true) == plain_order(tile)
+  expect order_by_heap(tile) == plain_order(tile)
 }
 
 test "a valley, a level tile and a tile of islands follow the plain flood" {
@@ -68,4 +96,24 @@ test "a valley, a level tile and a tile of islands follow the plain flood" {
 
   expect order_of(tile, hides_heights: false) == plain_order(tile)
   expect order_of(tile, hides_heights: true) == plain_order(tile)
+  expect order_by_heap(tile) == plain_order(tile)
+}
+
+fn expect_plain_flood(tile: Tile) {
+  expected = order_by_heap(tile)
+  expect order_of(tile, hides_heights: false) == expected
+  expect order_of(tile, hides_heights: true) == expected
+}
+
+test "any landscape follows the plain flood" (landscape: Landscape) {
+  expect_plain_flood(landscape.tile())
+}
+
+test "full tiles follow the plain flood" {
+  expect_plain_flood(valley(256, 256))
+  expect_plain_flood(rugged(256, 256))
+  expect_plain_flood(tile_of(256, 256, (_, _) => 7))
+
+  // Terraces, with ties in queues all the way up, and above the highest.
+  expect_plain_flood(tile_of(256, 256, (x, y) => (x * x + 31 * y) % 83 * 4095))
 }

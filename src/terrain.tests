@@ -46,3 +46,27 @@ pub data Patchwork { columns: ShortSide, rows: ShortSide, patches: [Patch; 81] }
 pub fn Patchwork.tile(self) -> Tile {
   tile_of(@columns, @rows, (x, y) => @patches[9 * y + x].height)
 }
+
+pub type LongSide = Int where 1 <= it <= 48
+pub type Roughness = Int where 0 <= it <= 32
+pub type Tenths = Int where 0 <= it <= 9
+
+// Tilted ground with noise of any strength, water below some level, and a share of holes.
+pub data Landscape {
+  columns: LongSide,
+  rows: LongSide,
+  tilt: (i16, i16),
+  roughness: Roughness,
+  water_level: i16,
+  holes: Tenths,
+  seed: u32,
+}
+
+pub fn Landscape.tile(self) -> Tile {
+  var rng = random.new(@seed)
+  tile_of(@columns, @rows, (x, y) => {
+    if rng.below(10) < @holes { return Int(hole) }
+    ground = @tilt.0 * x + @tilt.1 * y + rng.below(1 << @roughness)
+    Int(i32.wrap(max(ground, Int(@water_level))))
+  })
+}

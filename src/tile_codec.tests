@@ -1,5 +1,5 @@
 import random
-import ./terrain { Patchwork, ShortSide, hole, rugged, tile_of, valley }
+import ./terrain { Landscape, Patchwork, ShortSide, hole, rugged, tile_of, valley }
 
 fn expect_round_trip(tile: Tile) {
   for order in Order.all {
@@ -16,6 +16,10 @@ test "small tiles are restored exactly" (patchwork: Patchwork, has_holes: Bool) 
 test "noise of any strength is restored exactly" (seed: u32, columns: ShortSide, bits: u8) {
   var rng = random.new(seed)
   expect_round_trip(tile_of(columns, 9, (_, _) => Int(i32.wrap(rng.below(2 << (bits % 32))))))
+}
+
+test "any landscape is restored exactly" (landscape: Landscape) {
+  expect_round_trip(landscape.tile())
 }
 
 test "the widest, tallest and largest tiles are restored exactly" {
