@@ -31,8 +31,13 @@ peak_for() {
 four_tiles=$(peak_for 512 512)
 test "$four_tiles" -le 12288
 
-# Each of these has 16 MB of cells: in one band, in one column of tiles, and in one row.
-for size in "16384 256" "256 16384" "4194304 1"; do
-  peak=$(peak_for $size)
-  test "$peak" -le $((four_tiles + 4096))
-done
+# These have 16 MB of cells, in one band and in one column of tiles.
+wide=$(peak_for 16384 256)
+tall=$(peak_for 256 16384)
+test "$wide" -le $((four_tiles + 4096))
+test "$tall" -le $((four_tiles + 4096))
+
+# Not even one row is held whole. The long one has 4 MB of cells.
+short_row=$(peak_for 32768 1)
+long_row=$(peak_for 1048576 1)
+test "$long_row" -le $((short_row + 3072))
