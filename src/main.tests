@@ -4,7 +4,7 @@ import server/scenarios {
   CommandResult, check_all_or_nothing, read_file_bytes, run_command, write_file,
 }
 import ./raw_grid
-import ./terrain { valley }
+import ./terrain { hole, tile_of, valley }
 import ./tile_codec
 
 const small_raw = valley(5, 4).bytes()
@@ -68,6 +68,53 @@ test "the report compares the archive's real size with row order's" with scenari
     expect report.contains("row order  {size_by_rows.with_commas()} bytes")
     expect report.contains("packed     {size.with_commas()} bytes")
     expect report.contains("saved      {size_by_rows - size} bytes")
+  })
+}
+
+// Returns each tile's order and stream, from a raw grid's archive.
+fn records_of(bytes: [u8]) -> List<(u8, List<u8>)> {
+  var records = List<(u8, List<u8>)>(), at = 23
+  while at < bytes.size {
+    end = at + 9 + bytes.load_le32(at + 1)
+    records.push((bytes[at], copy bytes[at + 9..end]))
+    at = end
+  }
+
+  records
+}
+
+test "each tile of an archive is in its smaller order, and the report adds them up" with scenarios {
+  // These make up a grid of 356 x 356.
+  tiles = [
+    valley(256, 256),
+    tile_of(100, 256, (x, y) => 700 * x - 300 * y),
+    tile_of(256, 100, (_, _) => Int(hole)),
+    valley(100, 100),
+  ]
+
+  cells = List.filled_by(356 * 356, at => {
+    (x, y) = (at % 356, at / 356)
+    tiles[2 * (y / 256) + x / 256].row(y % 256)[x % 256]
+  })
+
+  var expected = List<(u8, List<u8>)>(), size_by_rows = 23
+  for tile in tiles {
+    (by_rows, by_flood) = (tile_codec.encode(tile, :rows), tile_codec.encode(tile, :flood))
+    size_by_rows += 9 + by_rows.size
+    expected.push(if by_flood.size < by_rows.size { (1, by_flood) } else { (0, by_rows) })
+  }
+
+  expect expected.map(record => record.0) == [1, 0, 0, 1]
+  with_tool(() => {
+    write_file("in", raw_grid.to_bytes(cells))
+    report = run_command("pack in out --columns 356 --rows 356 --no-data -9999").stderr
+    bytes = read_file_bytes("out") else panic("it was just packed")
+    expect records_of(bytes) == expected
+    expect report.starts_with("cells      356 x 356, 25,690 missing\n")
+    expect report.contains("tiles      4, 2 in flood order\n")
+    expect report.contains("row order  {size_by_rows.with_commas()} bytes")
+    expect report.contains("packed     {bytes.size.with_commas()} bytes")
+    expect report.contains("saved      {(size_by_rows - bytes.size).with_commas()} bytes")
   })
 }
 
