@@ -27,10 +27,20 @@ Command is cli.Cli
 
 type SameFile {}
 
-fn refuse_to_replace(input: cli.FileOrDash, output: cli.FileOrDash) {
-  if input.path() is some(from) and output.path() is some(to) and io.is_same_file(from, to) {
+// Opens the input, unless the output would replace it. After `< FILE` it also returns that file,
+// which has to stay open for as long as the reader is used.
+fn open_input(input: cli.FileOrDash, output: cli.FileOrDash) -> (io.Reader, io.File?) {
+  if input.path() is some(from) {
+    if output.path() is some(to) and io.is_same_file(from, to) { fail SameFile {} }
+    return (io.reader(from), none)
+  }
+
+  file = io.open_stdin() else return (io.stdin(), none)
+  if output.path() is some(to) and io.stat(to) is some(stat) and stat.is_same_file(file.stat()) {
     fail SameFile {}
   }
+
+  (file.reader(), file)
 }
 
 fn open_grid(take input: io.Reader, options: RawOptions) -> grid_file.Reader {
@@ -41,8 +51,8 @@ fn open_grid(take input: io.Reader, options: RawOptions) -> grid_file.Reader {
 }
 
 fn pack(input: cli.FileOrDash, output: cli.FileOrDash, options: RawOptions) {
-  refuse_to_replace(input, output)
-  var source = open_grid(io.reader_or_stdin(input.path()), options)
+  (reader, _redirected) = open_input(input, output)
+  var source = open_grid(reader, options)
   var report = ""
   io.save_or_print(output.path(), add => { report = packing.pack(edit source, add).report() })
 
@@ -51,8 +61,8 @@ fn pack(input: cli.FileOrDash, output: cli.FileOrDash, options: RawOptions) {
 }
 
 fn unpack(input: cli.FileOrDash, output: cli.FileOrDash) {
-  refuse_to_replace(input, output)
-  var source = archive.open(io.reader_or_stdin(input.path()))
+  (reader, _redirected) = open_input(input, output)
+  var source = archive.open(reader)
   io.save_or_print(output.path(), add => packing.unpack(edit source, add))
 }
 

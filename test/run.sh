@@ -9,3 +9,16 @@ head -c $((600 * 300 * 4)) /dev/urandom > noise.raw
 cmp noise.raw back.raw
 
 cat noise.raw | "$PROGRAM" pack - - --columns 600 --rows 300 | "$PROGRAM" unpack - - | cmp - noise.raw
+
+# A file on standard input is read, but is never replaced.
+"$PROGRAM" pack - again.tpu --columns 600 --rows 300 < noise.raw
+"$PROGRAM" unpack - again.raw < again.tpu
+code=0
+"$PROGRAM" pack - again.raw --columns 600 --rows 300 < again.raw || code=$?
+test "$code" = 2
+cmp again.raw noise.raw
+
+code=0
+"$PROGRAM" unpack - again.tpu < again.tpu || code=$?
+test "$code" = 2
+cmp again.tpu noise.tpu
