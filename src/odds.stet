@@ -21,6 +21,12 @@ pub inline fn BitOdds.learn(edit self, value: Bool) {
   }
 }
 
+// For claims, which can't call `learn` itself.
+pub fn BitOdds.after(take self, value: Bool) -> BitOdds {
+  @learn(value)
+  self
+}
+
 pub const symbol_count = 16
 pub const symbol_precision = 15
 
@@ -59,6 +65,9 @@ pub inline fn SymbolOdds.symbol_at(self, slot: i16) -> Symbol {
 
   // The decoder finds the symbol that the encoder gave this slot to.
   claim @start(result) <= slot < @start(result) + @width(result)
+  claim every owner: Symbol {
+    if @start(owner) <= slot < @start(owner) + @width(owner) { result == owner }
+  }
 
   var passed: u32 = 0
   for k in 0..symbol_count {
@@ -100,6 +109,11 @@ pub inline fn SymbolOdds.learn(edit self, symbol: Symbol) {
   }
 
   @starts = starts
+}
+
+pub fn SymbolOdds.after(take self, symbol: Symbol) -> SymbolOdds {
+  @learn(symbol)
+  self
 }
 
 type Rate = Int where 0 <= it <= 8

@@ -4,6 +4,9 @@
 // value that's in the stream, so the Encoder returns what it was given, and the Decoder ignores
 // that. Code that's written against Coder therefore packs and unpacks by the very same steps.
 import ./odds { BitOdds, Symbol, SymbolOdds, bit_precision, symbol_precision }
+import ./reading { Reading, byte_at, word_at }
+
+part proofs/range_coder
 
 pub type BitCount = Int where 0 <= it <= 32
 
@@ -18,20 +21,54 @@ pub trait Coder {
 // Between calls the range is at least this, so it can be split into as many as 2^32 parts.
 const min_range: u64 = 1 << 32
 
-fn low_bits(value: u32, count: BitCount) -> u32 { u32(u64(value) & ((u64(1) << count) - 1)) }
+fn low_bits(value: u32, count: BitCount) -> u32 {
+  claim result == value % (1 << count)
+
+  u32(u64(value) & ((u64(1) << count) - 1))
+}
 
 pub type Encoder { low: u64 = 0, range: u64 = u64.max_value(), output: List<u8> = [] }
+  claim @range >= min_range
 
 pub fn Encoder.new() -> Encoder { Encoder {} }
 
+// Where a reader of the finished stream will stand, once it has read all that's been written so
+// far.
+pub spec fn Encoder.reading(self, stream: [u8]) -> Reading {
+  opaque
+
+  claim result.range >= 0
+
+  written = @output.size
+  ahead = leading(stream, written) - leading(@output, written)
+  Reading {
+    offset: (ahead * (1 << 32) + word_at(stream, written)) * (1 << 32)
+      + word_at(stream, written + 4)
+      - @low,
+    range: @range,
+    rest: stream[min(written + 8, stream.size)..],
+  }
+}
+
 // Keeps the `size` numbers of the range that begin at `start`.
 inline fn Encoder.narrow(edit self, start: u64, size: u64) {
+  proved require size > 0
+  claim every stream: List<u8> {
+    @reading(stream) == (old self).reading(stream).narrowed(start, size)
+  } by {
+    leading_takes_a_word(stream, old @output.size)
+  }
+
   @low = @low +% start
   if @low < start { carry(edit @output) }
 
   @range = size
   if @range < min_range {
+    spec carried = @output
     @output.put_be32(u32(@low >> 32))
+    proof same_bytes_lead_alike(carried, @output, carried.size)
+    proof leading_takes_a_word(@output, carried.size)
+    prove word_at(@output, carried.size) == @low >> 32
     @low = @low <<% 32
     @range <<= 32
   }
@@ -39,24 +76,49 @@ inline fn Encoder.narrow(edit self, start: u64, size: u64) {
 
 // Adds 1 to a big-endian number. The range only ever narrows, so the sum can't outgrow the bytes.
 fn carry(edit bytes: [u8]) {
+  claim leading(bytes, bytes.size) == leading(old bytes, bytes.size) + 1
+
   var at = bytes.size - 1
   while bytes[at] == 255 {
+    invariant -1 <= at < bytes.size
+    invariant every k in 0..at + 1 { bytes[k] == (old bytes)[k] }
+    invariant every k in at + 1..bytes.size { (old bytes)[k] == 255 and bytes[k] == 0 }
+
     bytes[at] = 0
     at -= 1
   }
 
   bytes[at] += 1
+  proof carrying_adds_one(old bytes, bytes, at, bytes.size)
 }
 
 // Ends on a number in the range whose low half is zero. The Decoder supplies any zeros at the end.
 pub fn Encoder.finish(take self) -> List<u8> {
+  // The stream begins with all that was written.
+  claim @reading(result).fits()
+
   @narrow((u64(0) -% @low) & (min_range - 1), 1)
-  while @output.last() == 0 { @output.pop() }
+  spec ended = self
+  prove @low == 0
+  while @output.last() == 0 {
+    invariant @output.size <= ended.output.size
+    invariant every at in 0..ended.output.size { byte_at(@output, at) == ended.output[at] }
+
+    @output.pop()
+  }
+
+  proof same_bytes_lead_alike(@output, ended.output, ended.output.size)
+  prove ended.reading(@output).fits()
   @output
 }
 
 pub Encoder is Coder {
   inline fn bit(edit self, edit odds: BitOdds, value: Bool) -> Bool {
+    claim result == value, odds == (old odds).after(result)
+    claim every stream: List<u8> {
+      @reading(stream) == (old self).reading(stream).after_bit(old odds, value)
+    }
+
     split = (@range >> bit_precision) * odds.of_true()
     if value { @narrow(0, split) } else { @narrow(split, @range - split) }
     odds.learn(value)
@@ -64,6 +126,11 @@ pub Encoder is Coder {
   }
 
   inline fn symbol(edit self, edit odds: SymbolOdds, value: Symbol) -> Symbol {
+    claim result == value, odds == (old odds).after(result)
+    claim every stream: List<u8> {
+      @reading(stream) == (old self).reading(stream).after_symbol(old odds, value)
+    }
+
     step = @range >> symbol_precision
     @narrow(step * odds.start(value), step * odds.width(value))
     odds.learn(value)
@@ -71,6 +138,11 @@ pub Encoder is Coder {
   }
 
   inline fn raw(edit self, count: BitCount, value: u32) -> u32 {
+    claim result == value % (1 << count)
+    claim every stream: List<u8> {
+      @reading(stream) == (old self).reading(stream).after_raw(count, result)
+    }
+
     step = @range >> count
     bits = low_bits(value, count)
     @narrow(step * u64(bits), step)
@@ -81,8 +153,15 @@ pub Encoder is Coder {
 // Any bytes at all decode to something. Damage can put the offset outside the range, and is left
 // for a checksum to find.
 pub type Decoder { offset: u64, range: u64, rest: [u8] }
+  claim @range >= min_range
+
+pub spec fn Decoder.reading(self) -> Reading {
+  Reading { offset: @offset, range: @range, rest: @rest }
+}
 
 pub fn Decoder.new(input: [u8]) -> Decoder {
+  claim result.reading() == Encoder().reading(input)
+
   var decoder = Decoder { offset: 0, range: u64.max_value(), rest: input }
   decoder.shift_in()
   decoder.shift_in()
@@ -90,27 +169,45 @@ pub fn Decoder.new(input: [u8]) -> Decoder {
 }
 
 inline fn Decoder.shift_in(edit self) {
+  claim @offset == old @offset % (1 << 32) * (1 << 32) + word_at(old @rest, 0)
+  claim @rest == (old @rest)[min(4, old @rest.size)..], @range == old @range
+
   word = @rest.be32(0) else u32(@rest.load_le64_padded().swap_bytes() >> 32)
+  prove word == word_at(@rest, 0)
   @offset = (@offset <<% 32) | u64(word)
   @rest = @rest[min(4, @rest.size)..]
 }
 
 inline fn Decoder.narrow(edit self, start: u64, size: u64) {
+  proved require size > 0
+  claim if old @offset < start + size { @reading() == (old self).reading().narrowed(start, size) }
+
   @offset -= start
   @range = size
   if @range < min_range {
-    @shift_in()
     @range <<= 32
+    @shift_in()
   }
 }
 
 // Returns which of the range's 2^count steps the offset is in.
 inline fn Decoder.slot(self, count: BitCount) -> u32 {
+  spec step = @range >> count
+  claim result < 1 << count, step * result <= @offset
+  claim result == (1 << count) - 1 or @offset < step * (result + 1)
+
   u32(min(@offset / (@range >> count), (u64(1) << count) - 1))
 }
 
+// Each call returns the value that was written, and leaves the reader where the Encoder said.
 pub Decoder is Coder {
   inline fn bit(edit self, edit odds: BitOdds, _value: Bool) -> Bool {
+    claim odds == (old odds).after(result)
+    claim every written: Bool {
+      next = (old self).reading().after_bit(old odds, written)
+      if next.fits() { result == written and @reading() == next }
+    }
+
     split = (@range >> bit_precision) * odds.of_true()
     value = @offset < split
     if value { @narrow(0, split) } else { @narrow(split, @range - split) }
@@ -119,14 +216,31 @@ pub Decoder is Coder {
   }
 
   inline fn symbol(edit self, edit odds: SymbolOdds, _value: Symbol) -> Symbol {
+    claim odds == (old odds).after(result)
+    claim every written: Symbol {
+      next = (old self).reading().after_symbol(old odds, written)
+      if next.fits() { result == written and @reading() == next }
+    }
+
     step = @range >> symbol_precision
     value = odds.symbol_at(i16(@slot(symbol_precision)))
+    prove every written: Symbol {
+      if @reading().after_symbol(odds, written).fits() {
+        odds.start(written) <= @slot(symbol_precision) < odds.start(written) + odds.width(written)
+      }
+    }
+
     @narrow(step * odds.start(value), step * odds.width(value))
     odds.learn(value)
     value
   }
 
   inline fn raw(edit self, count: BitCount, _value: u32) -> u32 {
+    claim every written: Int {
+      next = (old self).reading().after_raw(count, written)
+      if 0 <= written < 1 << count and next.fits() { result == written and @reading() == next }
+    }
+
     step = @range >> count
     bits = @slot(count)
     @narrow(step * u64(bits), step)
