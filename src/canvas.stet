@@ -1,7 +1,7 @@
 // A tile as it's being coded: its heights, and what's known so far around each cell.
 //
-// When packing, `heights` is full from the start. So whatever steers the coding may read only the
-// heights of known cells, which are all that unpacking has.
+// A height is only put here once it has been coded, even when packing. So whatever is steered by a
+// canvas goes the same way when unpacking, even if it reads cells that aren't known yet.
 import ./tile { Frame, Tile, max_side }
 
 // A margin of unsurveyed cells lets every cell look at its neighbors without testing for an edge.
@@ -47,40 +47,30 @@ pub fn Neighbor.offset(self) -> Int { @dy * stride + @dx }
 // How far a prediction was off, in millimeters. Anything larger counts as the largest.
 pub type Miss = u16
 
+// Which cells were surveyed.
+pub type Mask = Box<[Bool; area]>
+
+pub fn empty_mask() -> Mask { Box.of([false; area]) }
+
 // Every tile gets room for the largest, so that no Cell or neighbor of one needs a bounds check.
 pub type Canvas {
   pub readonly frame: Frame,
   pub readonly heights: Box<[i32; area]>,
-  pub surveyed: Box<[Bool; area]>,
+  pub readonly surveyed: Mask,
   pub flat: Box<[Bool; area]>,  // the known cells that are taken for flat water
 
   // For each cell, the low 12 bits are its known neighbors, and the rest add up their misses.
   around: Box<[u32; area]>,
 }
 
-// Returns a canvas to unpack into.
-pub fn Canvas.new(frame: Frame) -> Canvas {
+pub fn Canvas.new(frame: Frame, take surveyed: Mask) -> Canvas {
   Canvas {
     frame,
     heights: Box.of([i32(0); area]),
-    surveyed: Box.of([false; area]),
+    surveyed,
     flat: Box.of([false; area]),
     around: Box.of([u32(0); area]),
   }
-}
-
-// Returns a canvas to pack from.
-pub fn Canvas.of(tile: Tile) -> Canvas {
-  var canvas = Canvas(tile.frame)
-  for row in 0..tile.frame.rows {
-    first = cell_at(0, row)
-    for column, value in tile.row(row) {
-      canvas.heights[first + column] = value
-      canvas.surveyed[first + column] = tile.frame.no_data != value
-    }
-  }
-
-  canvas
 }
 
 pub fn Canvas.tile(self) -> Tile {

@@ -6,6 +6,7 @@
 // at the first unknown cell in row order.
 import ./canvas { Canvas, Cell, Neighbor, cell_at, ring_size, stride }
 import ./frontier { Frontier }
+import ./survey { Survey }
 
 // `reach` is given each cell and the one that the water came from, and has to settle the cell.
 pub inline fn each_cell(edit canvas: Canvas, spring: Cell, reach: fn(edit Canvas, Cell, Cell?)) {
@@ -73,10 +74,10 @@ fn next_waiting(canvas: Canvas, edit searched: Int) -> Cell? {
 }
 
 // Returns the first of the lowest surveyed cells, or the first cell if the tile is all hole.
-pub fn lowest_cell(canvas: Canvas) -> Cell {
+pub fn lowest_cell(survey: Survey) -> Cell {
   var lowest = cell_at(0, 0), lowest_height = Int.max_value()
-  for cell, height in canvas.heights {
-    if height < lowest_height and canvas.surveyed[cell] { (lowest, lowest_height) = (cell, height) }
+  for cell, height in survey.heights {
+    if height < lowest_height and survey.surveyed[cell] { (lowest, lowest_height) = (cell, height) }
   }
 
   lowest

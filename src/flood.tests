@@ -1,14 +1,12 @@
 import ./terrain { Landscape, Patchwork, hole, rugged, tile_of, valley }
 import ./tile { Tile }
 
-// Returns the positions in `tile.cells` in the order they're reached. As in unpacking, the canvas
-// can be left without a cell's height until then.
-fn order_of(tile: Tile, hides_heights: Bool) -> List<Int> {
-  full = Canvas.of(tile)
-  var canvas = Canvas(tile.frame), order = List<Int>()
-  if hides_heights { canvas.surveyed = full.surveyed } else { canvas = copy full }
-  each_cell(edit canvas, lowest_cell(full), (edit flooded, cell, _) => {
-    flooded.settle(cell, full.heights[cell], 0)
+// Returns the positions in `tile.cells` in the order they're reached.
+fn order_of(tile: Tile) -> List<Int> {
+  survey = Survey.of(tile)
+  var canvas = Canvas(tile.frame, survey.surveyed), order = List<Int>()
+  each_cell(edit canvas, lowest_cell(survey), (edit flooded, cell, _) => {
+    flooded.settle(cell, survey.heights[cell], 0)
     from_first = cell - cell_at(0, 0)
     order.push(from_first / stride * tile.frame.columns + from_first % stride)
   })
@@ -77,13 +75,12 @@ test "water runs along a ditch before it climbs the bank" {
   ]
 
   tile = tile_of(5, 3, (x, y) => heights[5 * y + x])
-  expect order_of(tile, true) == [8, 2, 3, 4, 7, 9, 12, 13, 14, 1, 6, 11, 0, 5, 10]
+  expect order_of(tile) == [8, 2, 3, 4, 7, 9, 12, 13, 14, 1, 6, 11, 0, 5, 10]
 }
 
-test "packing and unpacking both follow the plain flood" (patchwork: Patchwork) {
+test "small tiles follow the plain flood" (patchwork: Patchwork) {
   tile = patchwork.tile()
-  expect order_of(tile, hides_heights: false) == plain_order(tile)
-  expect order_of(tile, hides_heights: true) == plain_order(tile)
+  expect order_of(tile) == plain_order(tile)
   expect order_by_heap(tile) == plain_order(tile)
 }
 
@@ -94,15 +91,13 @@ test "a valley, a level tile and a tile of islands follow the plain flood" {
     tile_of(20, 20, (x, y) => if x % 3 == 0 or y % 4 == 0 { Int(hole) } else { -x * y % 5 }),
   )
 
-  expect order_of(tile, hides_heights: false) == plain_order(tile)
-  expect order_of(tile, hides_heights: true) == plain_order(tile)
+  expect order_of(tile) == plain_order(tile)
   expect order_by_heap(tile) == plain_order(tile)
 }
 
 fn expect_plain_flood(tile: Tile) {
   expected = order_by_heap(tile)
-  expect order_of(tile, hides_heights: false) == expected
-  expect order_of(tile, hides_heights: true) == expected
+  expect order_of(tile) == expected
 }
 
 test "any landscape follows the plain flood" (landscape: Landscape) {

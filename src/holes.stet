@@ -2,9 +2,11 @@
 //
 // A row that's like the one above takes a single bit, which soon costs almost nothing. In other
 // rows, each cell's bit has odds that are learned for the pattern of the cells before it.
-import ./canvas { Canvas, Cell, Neighbor, cell_at, stride }
+import ./canvas { Cell, Mask, Neighbor, cell_at, empty_mask, stride }
 import ./odds { BitOdds }
 import ./range_coder { Coder }
+import ./survey { Survey }
+import ./tile { Frame }
 
 const earlier: [Neighbor; 6] = [:left, :two_left, :above_left, :above, :above_right, :two_above]
 
@@ -14,22 +16,24 @@ fn pattern_before(surveyed: [Bool], cell: Cell) -> Size {
   pattern
 }
 
-pub fn code<C: Coder>(edit coder: C, edit canvas: Canvas) {
-  var repeat_odds = BitOdds(), odds_by_pattern = [BitOdds(); 1 << 6]
-  columns = canvas.frame.columns
-  edit surveyed = canvas.surveyed
-  for row in 0..canvas.frame.rows {
+// Returns the mask that's in the stream.
+pub fn code<C: Coder>(edit coder: C, survey: Survey, frame: Frame) -> Mask {
+  var mask = empty_mask(), repeat_odds = BitOdds(), odds_by_pattern = [BitOdds(); 1 << 6]
+  columns = frame.columns
+  for row in 0..frame.rows {
     first = cell_at(0, row)
     above = first - stride
-    repeats = surveyed[first..first + columns] == surveyed[above..above + columns]
+    repeats = survey.surveyed[first..first + columns] == mask[above..above + columns]
     if coder.bit(edit repeat_odds, repeats) {
-      surveyed.copy_items(above, first, columns)
+      mask.copy_items(above, first, columns)
       continue
     }
 
     for cell in first..first + columns {
-      pattern = pattern_before(surveyed, cell)
-      surveyed[cell] = coder.bit(edit odds_by_pattern[pattern], surveyed[cell])
+      pattern = pattern_before(mask, cell)
+      mask[cell] = coder.bit(edit odds_by_pattern[pattern], survey.surveyed[cell])
     }
   }
+
+  mask
 }

@@ -1,4 +1,6 @@
 // Codes one cell's height. Both orders use this, and differ in what they visit and how they guess.
+//
+// `actual` is always the height in the Survey, which is only for the Coder.
 import ./canvas { Canvas, Cell }
 import ./range_coder { Coder }
 import ./residuals { Residuals, Scale, miss_of, scale_for }
@@ -27,11 +29,12 @@ pub inline fn Model.code_water<C: Coder>(
   edit coder: C,
   edit canvas: Canvas,
   cell: Cell,
+  actual: i32,
   beside: Int,
 ) -> Bool {
   if not canvas.flat[beside] { return false }
   level = canvas.heights[beside]
-  if not @water.code(edit coder, canvas, cell, level) { return false }
+  if not @water.code(edit coder, canvas, cell, actual, level) { return false }
 
   canvas.settle(cell, level, 0)
   canvas.flat[cell] = true
@@ -50,10 +53,11 @@ pub inline fn Model.code_ground<C: Coder>(
   edit coder: C,
   edit canvas: Canvas,
   cell: Cell,
+  actual: i32,
   guess: i32,
   scale: Scale,
 ) {
-  height = @residuals.code(edit coder, canvas.heights[cell], guess, scale)
+  height = @residuals.code(edit coder, actual, guess, scale)
   miss = miss_of(height, guess)
   canvas.settle(cell, height, miss)
 

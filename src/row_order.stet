@@ -3,19 +3,21 @@
 import ./canvas { Canvas, Cell, Neighbor, cell_at, stride }
 import ./model { Model }
 import ./range_coder { Coder }
+import ./survey { Survey }
 
-pub fn code<C: Coder>(edit coder: C, edit canvas: Canvas) {
+pub fn code<C: Coder>(edit coder: C, edit canvas: Canvas, survey: Survey) {
   var model = Model()
   for row in 0..canvas.frame.rows {
     for column in 0..canvas.frame.columns {
       cell = cell_at(column, row)
       if not canvas.surveyed[cell] { continue }
 
+      actual = survey.heights[cell]
       beside = cell + if canvas.flat[cell - 1] { -1 } else { -stride }
-      if model.code_water(edit coder, edit canvas, cell, beside) { continue }
+      if model.code_water(edit coder, edit canvas, cell, actual, beside) { continue }
 
       guess = plane_guess(canvas, cell) else model.last_height
-      model.code_ground(edit coder, edit canvas, cell, guess, model.scale_at(canvas, cell))
+      model.code_ground(edit coder, edit canvas, cell, actual, guess, model.scale_at(canvas, cell))
     }
   }
 }

@@ -1,11 +1,11 @@
-import ./canvas { cell_at }
+import ./canvas { cell_at, empty_mask }
 import ./tile { Frame }
 
 const middle = cell_at(2, 2)
 
 // Returns the slope at the middle of a bank that rises by 100 a cell, and is 5000 high there.
 fn slope_from_below(dx: Int, dy: Int) -> Slope {
-  var canvas = Canvas(Frame { columns: 5, rows: 5, no_data: none })
+  var canvas = Canvas(Frame { columns: 5, rows: 5, no_data: none }, empty_mask())
   for neighbor in Neighbor.all {
     rise = 100 * (neighbor.dx * dx + neighbor.dy * dy)
     if rise < 0 {

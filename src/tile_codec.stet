@@ -4,16 +4,20 @@ import ./flood_order
 import ./holes
 import ./range_coder { Coder, Decoder, Encoder }
 import ./row_order
+import ./survey { Survey }
 import ./tile { Frame, Tile }
 
 pub type Order = rows | flood
 
-fn code<C: Coder>(edit coder: C, edit canvas: Canvas, order: Order) {
-  holes.code(edit coder, edit canvas)
+// Returns the canvas that's in the stream.
+fn code<C: Coder>(edit coder: C, survey: Survey, frame: Frame, order: Order) -> Canvas {
+  var canvas = Canvas(frame, holes.code(edit coder, survey, frame))
   match order {
-    :rows => row_order.code(edit coder, edit canvas)
-    :flood => flood_order.code(edit coder, edit canvas)
+    :rows => row_order.code(edit coder, edit canvas, survey)
+    :flood => flood_order.code(edit coder, edit canvas, survey)
   }
+
+  canvas
 }
 
 pub data Packed { order: Order, stream: List<u8>, size_by_rows: Size }
@@ -27,8 +31,9 @@ pub fn pack(tile: Tile) -> Packed {
   // Packing never makes a tile larger than plain row order would.
   claim result.stream.size <= result.size_by_rows
 
-  by_rows = encode(tile, :rows)
-  by_flood = encode(tile, :flood)
+  survey = Survey.of(tile)
+  by_rows = encode_survey(survey, tile.frame, :rows)
+  by_flood = encode_survey(survey, tile.frame, :flood)
   size_by_rows = by_rows.size
   if by_flood.size < size_by_rows {
     Packed { order: :flood, stream: by_flood, size_by_rows }
@@ -38,14 +43,17 @@ pub fn pack(tile: Tile) -> Packed {
 }
 
 pub fn encode(tile: Tile, order: Order) -> List<u8> {
-  var encoder = Encoder(), canvas = Canvas.of(tile)
-  code(edit encoder, edit canvas, order)
+  encode_survey(Survey.of(tile), tile.frame, order)
+}
+
+fn encode_survey(survey: Survey, frame: Frame, order: Order) -> List<u8> {
+  var encoder = Encoder()
+  _ = code(edit encoder, survey, frame, order)
   encoder.finish()
 }
 
 // Any bytes decode to some tile, so the caller has to compare it with a checksum.
 pub fn decode(bytes: [u8], order: Order, frame: Frame) -> Tile {
-  var decoder = Decoder(bytes), canvas = Canvas(frame)
-  code(edit decoder, edit canvas, order)
-  canvas.tile()
+  var decoder = Decoder(bytes)
+  code(edit decoder, Survey.blank(), frame, order).tile()
 }

@@ -35,8 +35,9 @@ pub inline fn Water.code<C: Coder>(
   edit coder: C,
   canvas: Canvas,
   cell: Cell,
+  actual: i32,
   level: i32,
 ) -> Bool {
   ring = ring_around(canvas, cell, level)
-  coder.bit(edit @odds[ring.level][ring.other], canvas.heights[cell] == level)
+  coder.bit(edit @odds[ring.level][ring.other], actual == level)
 }
