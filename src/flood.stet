@@ -4,51 +4,71 @@
 // the one that it reached first. It goes to each of that cell's eight neighbors that's not yet
 // known, in row order. It can't cross a hole, so when it has nowhere left to go, it wells up again
 // at the first unknown cell in row order.
-import ./canvas { Canvas, Cell, Neighbor, cell_at, ring_size, stride }
+import ./canvas { Canvas, Cell, Mask, Neighbor, area, cell_at, ring_size, stride }
 import ./frontier { Frontier }
 import ./survey { Survey }
 
-// `reach` is given each cell and the one that the water came from, and has to settle the cell.
-pub inline fn each_cell(edit canvas: Canvas, spring: Cell, reach: fn(edit Canvas, Cell, Cell?)) {
-  rings = surveyed_rings(canvas.surveyed)
-  var searched = 0
+// The spring is waiting, unless the tile is all hole or the stream is damaged.
+pub fn first_cell(canvas: Canvas, spring: Cell) -> Cell? {
+  if canvas.is_waiting(spring) { spring } else { next_waiting(canvas, cell_at(0, 0)) }
+}
 
-  // The spring is waiting, unless the tile is all hole or the stream is damaged.
-  var source = if canvas.is_waiting(spring) {
-    spring
-  } else {
-    next_waiting(canvas, edit searched) else return
+pub type Flood {
+  rings: Rings,
+  frontier: Box<Frontier>,  // boxed, so that the other fields can stay in registers
+  from: Cell,               // the cell that the water is spreading from
+  sides_left: u8 = 0,       // the cells of its ring that are still waiting
+  searched: Cell,           // no cell before this one is waiting
+}
+
+// Takes the first cell, once it has been settled.
+pub inline fn Flood.new(canvas: Canvas, first: Cell) -> Flood {
+  var flood = Flood {
+    rings: surveyed_rings(canvas.surveyed),
+    frontier: Box.of(Frontier(canvas.heights[first])),
+    from: first,
+    searched: cell_at(0, 0),
   }
 
-  reach(edit canvas, source, none)
-  var frontier = Frontier(canvas.heights[source])
-  loop {
-    frontier.add(canvas.heights[source], source)
-    while frontier.take_lowest() is some(from) {
-      var waiting = Int(rings[from]) & ~canvas.known_around(from)
-      while waiting != 0 {
-        cell = from + ring_offsets[waiting.trailing_zeros()]
-        waiting &= waiting - 1
-        reach(edit canvas, cell, from)
+  flood.reach(canvas, first)
+  flood
+}
 
-        // A cell with nowhere to spread would only pass through the frontier.
-        if Int(rings[cell]) & ~canvas.known_around(cell) != 0 {
-          frontier.add(canvas.heights[cell], cell)
-        }
-      }
+// Returns the next cell, and the one that the water comes from unless it wells up there. The
+// caller has to settle the cell, and then `reach` it.
+pub inline fn Flood.next(edit self, canvas: Canvas) -> (Cell, Cell?)? {
+  while @sides_left == 0 {
+    @from = @frontier.take_lowest() else {
+      @searched = try next_waiting(canvas, @searched)
+      return (@searched, none)
     }
 
-    source = next_waiting(canvas, edit searched) else return
-    reach(edit canvas, source, none)
+    @sides_left = open_sides(@rings, canvas, @from)
   }
+
+  (@from + ring_offsets[@sides_left.trailing_zeros()], @from)
+}
+
+pub inline fn Flood.reach(edit self, canvas: Canvas, cell: Cell) {
+  @sides_left &= @sides_left -% 1
+
+  // A cell with nowhere to spread would only pass through the frontier.
+  if open_sides(@rings, canvas, cell) != 0 { @frontier.add(canvas.heights[cell], cell) }
+}
+
+// Returns the set of cells in a cell's ring that are waiting.
+inline fn open_sides(rings: Rings, canvas: Canvas, cell: Cell) -> u8 {
+  rings[cell] & ~u8.wrap(canvas.known_around(cell))
 }
 
 const ring_offsets: List<Int> = Neighbor.all[..ring_size].map(neighbor => neighbor.offset())
 
-// Returns, for each cell, the set of cells in its ring that were surveyed.
-simd fn surveyed_rings(surveyed: [Bool]) -> List<u8> {
-  var rings = List.filled(surveyed.size, u8(0))
-  for cell in stride + 1..surveyed.size - stride - 1 {
+// For each cell, the set of cells in its ring that were surveyed.
+type Rings = Box<[u8; area]>
+
+simd fn surveyed_rings(surveyed: Mask) -> Rings {
+  var rings = Box.of([u8(0); area])
+  for cell in stride + 1..area - stride - 1 {
     var ring = u8(0)
     for k in 0..ring_size {
       ring |= u8(Int(surveyed[cell + Neighbor.all[k].offset()])) << k
@@ -60,14 +80,11 @@ simd fn surveyed_rings(surveyed: [Bool]) -> List<u8> {
   rings
 }
 
-// Goes on from where the last search stopped, so that all of them take one pass.
-fn next_waiting(canvas: Canvas, edit searched: Int) -> Cell? {
+// Each search starts where the last one stopped, so that all of them take one pass.
+fn next_waiting(canvas: Canvas, start: Cell) -> Cell? {
   last = cell_at(canvas.frame.columns - 1, canvas.frame.rows - 1)
-  for cell in max(searched, cell_at(0, 0))..=last {
-    if canvas.is_waiting(cell) {
-      searched = cell
-      return cell
-    }
+  for cell in start..last + 1 {
+    if canvas.is_waiting(cell) { return cell }
   }
 
   none

@@ -5,13 +5,21 @@ import ./tile { Tile }
 fn order_of(tile: Tile) -> List<Int> {
   survey = Survey.of(tile)
   var canvas = Canvas(tile.frame, survey.surveyed), order = List<Int>()
-  each_cell(edit canvas, lowest_cell(survey), (edit flooded, cell, _) => {
-    flooded.settle(cell, survey.heights[cell], 0)
-    from_first = cell - cell_at(0, 0)
-    order.push(from_first / stride * tile.frame.columns + from_first % stride)
-  })
+  first = first_cell(canvas, lowest_cell(survey)) else return []
+  canvas.settle(first, survey.heights[first], 0)
+  order.push(first)
 
-  order
+  var flood = Flood(canvas, first)
+  while flood.next(canvas) is some((cell, _)) {
+    canvas.settle(cell, survey.heights[cell], 0)
+    flood.reach(canvas, cell)
+    order.push(cell)
+  }
+
+  order.map(cell => {
+    from_first = cell - cell_at(0, 0)
+    from_first / stride * tile.frame.columns + from_first % stride
+  })
 }
 
 // The same flood, written from the spec with nothing but lists.

@@ -1,6 +1,6 @@
 // Flood order: from the lowest cell upward, guessing each height from the slope already seen.
 import ./canvas { Canvas, Cell, cell_at, stride }
-import ./flood
+import ./flood { Flood }
 import ./model { Model }
 import ./range_coder { Coder }
 import ./residuals { scale_count }
@@ -8,25 +8,42 @@ import ./slope { Blend, slope_at }
 import ./survey { Survey }
 import ./tile { Frame }
 
+type Blends = [Blend; scale_count / 2]
+
 pub inline fn code<C: Coder>(edit coder: C, edit canvas: Canvas, survey: Survey) {
   var model = Model(), blends = [Blend(); scale_count / 2]
-  spring = code_spring(edit coder, survey, canvas.frame)
-  flood.each_cell(edit canvas, spring, (edit flooded, cell, from) => {
-    actual = survey.heights[cell]
-    scale = model.scale_at(flooded, cell)
-    beside = from else {
-      model.code_ground(edit coder, edit flooded, cell, actual, model.last_height, scale)
-      return
-    }
+  first = flood.first_cell(canvas, code_spring(edit coder, survey, canvas.frame)) else return
+  code_cell(edit coder, edit canvas, edit model, edit blends, first, survey.heights[first], none)
 
-    if model.code_water(edit coder, edit flooded, cell, actual, beside) { return }
+  var water = Flood(canvas, first)
+  while water.next(canvas) is some((cell, from)) {
+    code_cell(edit coder, edit canvas, edit model, edit blends, cell, survey.heights[cell], from)
+    water.reach(canvas, cell)
+  }
+}
 
-    edit blend = blends[scale / 2]
-    slope = slope_at(flooded, cell)
-    guess = blend.guess(slope)
-    model.code_ground(edit coder, edit flooded, cell, actual, guess, scale)
-    blend.learn(slope, guess, model.last_height)
-  })
+inline fn code_cell<C: Coder>(
+  edit coder: C,
+  edit canvas: Canvas,
+  edit model: Model,
+  edit blends: Blends,
+  cell: Cell,
+  actual: i32,
+  from: Cell?,
+) {
+  scale = model.scale_at(canvas, cell)
+  beside = from else {
+    model.code_ground(edit coder, edit canvas, cell, actual, model.last_height, scale)
+    return
+  }
+
+  if model.code_water(edit coder, edit canvas, cell, actual, beside) { return }
+
+  edit blend = blends[scale / 2]
+  slope = slope_at(canvas, cell)
+  guess = blend.guess(slope)
+  model.code_ground(edit coder, edit canvas, cell, actual, guess, scale)
+  blend.learn(slope, guess, model.last_height)
 }
 
 // Unpacking can't tell which cell is lowest, so the stream begins with its column and row.

@@ -3,18 +3,33 @@ import ./canvas { Canvas, Cell, Neighbor, neighbor_count }
 import ./kriging { precision }
 
 // Two predictions, in 4096ths of a millimeter.
-pub data Slope { sharp: Int, smooth: Int }
+pub data Slope { sharp: Prediction, smooth: Prediction }
+
+// A sum of 12 heights, each times a 16-bit weight.
+pub type Prediction = Int where it.abs() <= neighbor_count << 46
 
 // The cell has to have a known neighbor. Unknown ones are read too, but count for nothing.
 pub inline fn slope_at(canvas: Canvas, cell: Cell) -> Slope {
   weights = kriging.weights[canvas.known_around(cell)]
-  var sharp = 0, smooth = 0
-  var heights = [0; neighbor_count]
-  for k in 0..neighbor_count { heights[k] = Int(canvas.height_of(cell, Neighbor.all[k])) }
-  for k in 0..neighbor_count { sharp += Int(weights.sharp[k]) * heights[k] }
-  for k in 0..neighbor_count { smooth += Int(weights.smooth[k]) * heights[k] }
+  var heights = [Height(0); neighbor_count]
+  for k in 0..neighbor_count { heights[k] = canvas.height_of(cell, Neighbor.all[k]) }
 
-  Slope { sharp, smooth }
+  Slope { sharp: weigh(heights, weights.sharp), smooth: weigh(heights, weights.smooth) }
+}
+
+// Widening the heights once, ahead of both sums, is quicker.
+type Height = Int where i32.min_value() <= it <= i32.max_value()
+
+inline fn weigh(heights: [Height; neighbor_count], weights: [i16; neighbor_count]) -> Prediction {
+  var sum = 0
+  for k in 0..neighbor_count {
+    // This takes the overflow checks out of the loop.
+    invariant sum.abs() <= k << 46
+
+    sum += Int(weights[k]) * heights[k]
+  }
+
+  sum
 }
 
 // How far to trust the sharp prediction over the smooth one, in 1024ths. Noisy ground pulls it
