@@ -16,6 +16,11 @@ pub trait Coder {
 
   // Codes the lowest `count` bits of the value, with even odds.
   raw(edit self, count: BitCount, value: u32) -> u32
+
+  spec is_writing(self) -> Bool
+
+  // Where a reader of the finished stream stands, once it has read all that's been coded so far.
+  spec reading(self, stream: [u8]) -> Reading
 }
 
 // Between calls the range is at least this, so it can be split into as many as 2^32 parts.
@@ -32,9 +37,7 @@ pub type Encoder { low: u64 = 0, range: u64 = u64.max_value(), output: List<u8> 
 
 pub fn Encoder.new() -> Encoder { Encoder {} }
 
-// Where a reader of the finished stream will stand, once it has read all that's been written so
-// far.
-pub spec fn Encoder.reading(self, stream: [u8]) -> Reading {
+spec fn Encoder.place_in(self, stream: [u8]) -> Reading {
   opaque
 
   claim result.range >= 0
@@ -49,6 +52,9 @@ pub spec fn Encoder.reading(self, stream: [u8]) -> Reading {
     rest: stream[min(written + 8, stream.size)..],
   }
 }
+
+// Whether a finished stream begins with all that's been written so far.
+pub spec fn Encoder.leads_to(self, stream: [u8]) -> Bool { @reading(stream).fits() }
 
 // Keeps the `size` numbers of the range that begin at `start`.
 inline fn Encoder.narrow(edit self, start: u64, size: u64) {
@@ -94,8 +100,7 @@ fn carry(edit bytes: [u8]) {
 
 // Ends on a number in the range whose low half is zero. The Decoder supplies any zeros at the end.
 pub fn Encoder.finish(take self) -> List<u8> {
-  // The stream begins with all that was written.
-  claim @reading(result).fits()
+  claim @leads_to(result)
 
   @narrow((u64(0) -% @low) & (min_range - 1), 1)
   spec ended = self
@@ -113,6 +118,9 @@ pub fn Encoder.finish(take self) -> List<u8> {
 }
 
 pub Encoder is Coder {
+  spec fn is_writing(self) -> Bool { true }
+  spec fn reading(self, stream: [u8]) -> Reading { @place_in(stream) }
+
   inline fn bit(edit self, edit odds: BitOdds, value: Bool) -> Bool {
     claim result == value, odds == (old odds).after(result)
     claim every stream: List<u8> {
@@ -155,12 +163,15 @@ pub Encoder is Coder {
 pub type Decoder { offset: u64, range: u64, rest: [u8] }
   claim @range >= min_range
 
-pub spec fn Decoder.reading(self) -> Reading {
-  Reading { offset: @offset, range: @range, rest: @rest }
+spec fn Decoder.place(self) -> Reading { Reading { offset: @offset, range: @range, rest: @rest } }
+
+// Whether this has read just as much of the stream as the encoder has written.
+pub spec fn Decoder.follows(self, encoder: Encoder, stream: [u8]) -> Bool {
+  @place() == encoder.reading(stream)
 }
 
 pub fn Decoder.new(input: [u8]) -> Decoder {
-  claim result.reading() == Encoder().reading(input)
+  claim result.follows(Encoder(), input)
 
   var decoder = Decoder { offset: 0, range: u64.max_value(), rest: input }
   decoder.shift_in()
@@ -180,7 +191,7 @@ inline fn Decoder.shift_in(edit self) {
 
 inline fn Decoder.narrow(edit self, start: u64, size: u64) {
   proved require size > 0
-  claim if old @offset < start + size { @reading() == (old self).reading().narrowed(start, size) }
+  claim if old @offset < start + size { @place() == (old self).place().narrowed(start, size) }
 
   @offset -= start
   @range = size
@@ -201,11 +212,14 @@ inline fn Decoder.slot(self, count: BitCount) -> u32 {
 
 // Each call returns the value that was written, and leaves the reader where the Encoder said.
 pub Decoder is Coder {
+  spec fn is_writing(self) -> Bool { false }
+  spec fn reading(self, _stream: [u8]) -> Reading { @place() }
+
   inline fn bit(edit self, edit odds: BitOdds, _value: Bool) -> Bool {
     claim odds == (old odds).after(result)
     claim every written: Bool {
-      next = (old self).reading().after_bit(old odds, written)
-      if next.fits() { result == written and @reading() == next }
+      next = (old self).place().after_bit(old odds, written)
+      if next.fits() { result == written and @place() == next }
     }
 
     split = (@range >> bit_precision) * odds.of_true()
@@ -218,14 +232,14 @@ pub Decoder is Coder {
   inline fn symbol(edit self, edit odds: SymbolOdds, _value: Symbol) -> Symbol {
     claim odds == (old odds).after(result)
     claim every written: Symbol {
-      next = (old self).reading().after_symbol(old odds, written)
-      if next.fits() { result == written and @reading() == next }
+      next = (old self).place().after_symbol(old odds, written)
+      if next.fits() { result == written and @place() == next }
     }
 
     step = @range >> symbol_precision
     value = odds.symbol_at(i16(@slot(symbol_precision)))
     prove every written: Symbol {
-      if @reading().after_symbol(odds, written).fits() {
+      if @place().after_symbol(odds, written).fits() {
         odds.start(written) <= @slot(symbol_precision) < odds.start(written) + odds.width(written)
       }
     }
@@ -237,8 +251,8 @@ pub Decoder is Coder {
 
   inline fn raw(edit self, count: BitCount, _value: u32) -> u32 {
     claim every written: Int {
-      next = (old self).reading().after_raw(count, written)
-      if 0 <= written < 1 << count and next.fits() { result == written and @reading() == next }
+      next = (old self).place().after_raw(count, written)
+      if 0 <= written < 1 << count and next.fits() { result == written and @place() == next }
     }
 
     step = @range >> count

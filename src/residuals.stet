@@ -3,8 +3,11 @@
 // The miss that's expected picks a scale. The scale says how many low bits are just noise, and are
 // written raw. What's above them is one symbol, whose odds are learned for each scale.
 import ./canvas { Miss }
-import ./odds { SymbolOdds }
+import ./odds { Symbol, SymbolOdds }
 import ./range_coder { BitCount, Coder }
+import ./reading { Reading }
+
+part proofs/residuals
 
 // Scales are half an octave apart.
 pub const scale_count = 36
@@ -56,16 +59,54 @@ pub inline fn Residuals.code<C: Coder>(
   guess: i32,
   scale: Scale,
 ) -> i32 {
+  claim every stream: List<u8> {
+    every written: i32 {
+      next = (old self).read_height((old coder).reading(stream), written, guess, scale)
+      if (if coder.is_writing() { written == height } else { next.fits() }) {
+        result == written
+          and coder.reading(stream) == next
+          and self == (old self).after(written, guess, scale)
+      }
+    }
+  }
+
   code = to_code(height, guess)
   shift = noise_bits(scale)
   var high = u32(coder.symbol(edit @by_scale[scale], min(Int(code >> shift), escape)))
   if high == escape { high = @code_large(edit coder, code >> shift) }
 
-  from_code((high <<% shift) | coder.raw(shift, code), guess)
+  low = coder.raw(shift, code)
+  prove every stream: List<u8> {
+    every written: i32 {
+      if not coder.is_writing()
+          and (old self).read_height((old coder).reading(stream), written, guess, scale).fits() {
+        from_code((high <<% shift) | low, guess) == written
+      }
+    }
+  } by {
+    whole = to_code(written, guess)
+    prove high == whole >> shift
+    prove low == whole % (1 << shift)
+    halves_rejoin(whole, shift, high, low)
+  }
+
+  from_code((high <<% shift) | low, guess)
 }
 
 // Codes a number that's at least `escape` by its width, and then the bits below its highest.
 inline fn Residuals.code_large<C: Coder>(edit self, edit coder: C, number: u32) -> u32 {
+  claim @by_scale == old @by_scale
+  claim every stream: List<u8> {
+    every written: Large {
+      next = read_large((old coder).reading(stream), old @widths, written)
+      if (if coder.is_writing() { written == number } else { next.fits() }) {
+        result == written
+          and coder.reading(stream) == next
+          and @widths == (old @widths).after(width_of(written) / 2)
+      }
+    }
+  }
+
   excess = number -% (escape - 1)
   highest_bit = (excess | 1).bit_width() - 1
   pair = coder.symbol(edit @widths, highest_bit / 2)
