@@ -18,6 +18,10 @@ pub fn cell_at(column: Size, row: Size) -> Cell {
   (row + margin) * stride + column + margin
 }
 
+pub spec fn is_inside(frame: Frame, at: Int) -> Bool {
+  margin <= at % stride < margin + frame.columns and margin <= at / stride < margin + frame.rows
+}
+
 // The cells that a height is predicted from. The first eight touch it, and make up its ring. `say`
 // is how much a neighbor's miss counts toward the miss that's expected.
 pub table Neighbor | dx: Int | dy: Int | say: u32 {

@@ -2,11 +2,14 @@
 //
 // A row that's like the one above takes a single bit, which soon costs almost nothing. In other
 // rows, each cell's bit has odds that are learned for the pattern of the cells before it.
-import ./canvas { Cell, Mask, Neighbor, cell_at, empty_mask, stride }
+import ./canvas { Cell, Mask, Neighbor, area, cell_at, empty_mask, is_inside, stride }
+import ./lockstep { Pair, bit_agrees }
 import ./odds { BitOdds }
-import ./range_coder { Coder }
+import ./range_coder { Coder, Decoder, Encoder }
 import ./survey { Survey }
 import ./tile { Frame }
+
+part proofs/holes
 
 const earlier: [Neighbor; 6] = [:left, :two_left, :above_left, :above, :above_right, :two_above]
 
@@ -16,24 +19,72 @@ fn pattern_before(surveyed: [Bool], cell: Cell) -> Size {
   pattern
 }
 
+// Whether a mask has the survey's holes, and no others, in the cells before `end`.
+pub spec fn is_copied(mask: Mask, survey: Survey, frame: Frame, end: Int) -> Bool {
+  every at in 0..area {
+    if at < end and is_inside(frame, at) { mask[at] == survey.surveyed[at] }
+  }
+}
+
+pub spec fn stays_inside(mask: Mask, frame: Frame) -> Bool {
+  every at in 0..area {
+    if mask[at] { is_inside(frame, at) }
+  }
+}
+
+// The mask so far, and what has been learned from it.
+data Holes { mask: Mask, repeat_odds: BitOdds, odds_by_pattern: [BitOdds; 1 << 6] }
+
+fn Holes.new() -> Holes {
+  Holes { mask: empty_mask(), repeat_odds: BitOdds(), odds_by_pattern: [BitOdds(); 1 << 6] }
+}
+
 // Returns the mask that's in the stream.
 pub fn code<C: Coder>(edit coder: C, survey: Survey, frame: Frame) -> Mask {
-  var mask = empty_mask(), repeat_odds = BitOdds(), odds_by_pattern = [BitOdds(); 1 << 6]
-  columns = frame.columns
+  claim stays_inside(result, frame)
+  claim if coder.is_writing() { is_copied(result, survey, frame, area) }
+
+  var holes = Holes()
   for row in 0..frame.rows {
-    first = cell_at(0, row)
-    above = first - stride
-    repeats = survey.surveyed[first..first + columns] == mask[above..above + columns]
-    if coder.bit(edit repeat_odds, repeats) {
-      mask.copy_items(above, first, columns)
-      continue
+    invariant stays_inside(holes.mask, frame)
+    invariant if coder.is_writing() {
+      is_copied(holes.mask, survey, frame, cell_at(0, 0) + row * stride)
     }
 
-    for cell in first..first + columns {
-      pattern = pattern_before(mask, cell)
-      mask[cell] = coder.bit(edit odds_by_pattern[pattern], survey.surveyed[cell])
-    }
+    holes.code_row(edit coder, survey, frame, row)
   }
 
-  mask
+  holes.mask
+}
+
+inline fn Holes.code_row<C: Coder>(
+  edit self,
+  edit coder: C,
+  survey: Survey,
+  frame: Frame,
+  row: Size,
+) {
+  require row < frame.rows
+  claim if stays_inside(old @mask, frame) { stays_inside(@mask, frame) }
+  claim if coder.is_writing() and is_copied(old @mask, survey, frame, cell_at(0, row)) {
+    is_copied(@mask, survey, frame, cell_at(0, row) + stride)
+  }
+
+  (first, columns) = (cell_at(0, row), frame.columns)
+  above = first - stride
+  repeats = survey.surveyed[first..first + columns] == @mask[above..above + columns]
+  if coder.bit(edit @repeat_odds, repeats) {
+    @mask.copy_items(above, first, columns)
+    return
+  }
+
+  for cell in first..first + columns {
+    invariant if stays_inside(old @mask, frame) { stays_inside(@mask, frame) }
+    invariant if coder.is_writing() and is_copied(old @mask, survey, frame, first) {
+      is_copied(@mask, survey, frame, cell)
+    }
+
+    pattern = pattern_before(@mask, cell)
+    @mask[cell] = coder.bit(edit @odds_by_pattern[pattern], survey.surveyed[cell])
+  }
 }
