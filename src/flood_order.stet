@@ -1,49 +1,68 @@
 // Flood order: from the lowest cell upward, guessing each height from the slope already seen.
 import ./canvas { Canvas, Cell, cell_at, stride }
 import ./flood { Flood }
-import ./model { Model }
-import ./range_coder { Coder }
+import ./lockstep { Pair }
+import ./model { Model, ground_agrees, water_agrees }
+import ./range_coder { Coder, Decoder, Encoder, goes_on_from }
 import ./residuals { scale_count }
 import ./slope { Blend, slope_at }
 import ./survey { Survey }
 import ./tile { Frame }
 
-type Blends = [Blend; scale_count / 2]
+part proofs/flood_order
+
+// All that's learned in the course of a tile.
+data Learner { model: Model, blends: [Blend; scale_count / 2] }
+
+fn Learner.new() -> Learner {
+  Learner { model: Model(), blends: [Blend(); scale_count / 2] }
+}
 
 pub inline fn code<C: Coder>(edit coder: C, edit canvas: Canvas, survey: Survey) {
-  var model = Model(), blends = [Blend(); scale_count / 2]
+  claim goes_on_from(coder, old coder)
+
   first = flood.first_cell(canvas, code_spring(edit coder, survey, canvas.frame)) else return
-  code_cell(edit coder, edit canvas, edit model, edit blends, first, survey.heights[first], none)
+  code_from(edit coder, edit canvas, survey, first)
+}
+
+inline fn code_from<C: Coder>(edit coder: C, edit canvas: Canvas, survey: Survey, first: Cell) {
+  claim goes_on_from(coder, old coder)
+
+  var learner = Learner()
+  learner.code_cell(edit coder, edit canvas, first, survey.heights[first], none)
 
   var water = Flood(canvas, first)
   while water.next(canvas) is some((cell, from)) {
-    code_cell(edit coder, edit canvas, edit model, edit blends, cell, survey.heights[cell], from)
+    invariant goes_on_from(coder, old coder)
+
+    learner.code_cell(edit coder, edit canvas, cell, survey.heights[cell], from)
     water.reach(canvas, cell)
   }
 }
 
-inline fn code_cell<C: Coder>(
+inline fn Learner.code_cell<C: Coder>(
+  edit self,
   edit coder: C,
   edit canvas: Canvas,
-  edit model: Model,
-  edit blends: Blends,
   cell: Cell,
   actual: i32,
   from: Cell?,
 ) {
-  scale = model.scale_at(canvas, cell)
+  claim goes_on_from(coder, old coder)
+
+  scale = @model.scale_at(canvas, cell)
   beside = from else {
-    model.code_ground(edit coder, edit canvas, cell, actual, model.last_height, scale)
+    @model.code_ground(edit coder, edit canvas, cell, actual, @model.last_height, scale)
     return
   }
 
-  if model.code_water(edit coder, edit canvas, cell, actual, beside) { return }
+  if @model.code_water(edit coder, edit canvas, cell, actual, beside) { return }
 
-  edit blend = blends[scale / 2]
+  edit blend = @blends[scale / 2]
   slope = slope_at(canvas, cell)
   guess = blend.guess(slope)
-  model.code_ground(edit coder, edit canvas, cell, actual, guess, scale)
-  blend.learn(slope, guess, model.last_height)
+  @model.code_ground(edit coder, edit canvas, cell, actual, guess, scale)
+  blend.learn(slope, guess, @model.last_height)
 }
 
 // Unpacking can't tell which cell is lowest, so the stream begins with its column and row.

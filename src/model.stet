@@ -2,9 +2,12 @@
 //
 // `actual` is always the height in the Survey, which is only for the Coder.
 import ./canvas { Canvas, Cell }
-import ./range_coder { Coder }
-import ./residuals { Residuals, Scale, miss_of, scale_for }
+import ./lockstep { Pair }
+import ./range_coder { Coder, goes_on_from }
+import ./residuals { Residuals, Scale, height_agrees, miss_of, scale_for }
 import ./water { Water, looks_flat }
+
+part proofs/model
 
 pub type Model {
   residuals: Residuals,
@@ -32,6 +35,8 @@ pub inline fn Model.code_water<C: Coder>(
   actual: i32,
   beside: Int,
 ) -> Bool {
+  claim goes_on_from(coder, old coder)
+
   if not canvas.flat[beside] { return false }
   level = canvas.heights[beside]
   if not @water.code(edit coder, canvas, cell, actual, level) { return false }
@@ -57,6 +62,8 @@ pub inline fn Model.code_ground<C: Coder>(
   guess: i32,
   scale: Scale,
 ) {
+  claim goes_on_from(coder, old coder)
+
   height = @residuals.code(edit coder, actual, guess, scale)
   miss = miss_of(height, guess)
   canvas.settle(cell, height, miss)

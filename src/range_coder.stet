@@ -23,6 +23,13 @@ pub trait Coder {
   spec reading(self, stream: [u8]) -> Reading
 }
 
+// Writing more never changes what was written before.
+pub spec fn goes_on_from<C: Coder>(coder: C, earlier: C) -> Bool {
+  every stream: List<u8> {
+    if coder.is_writing() and coder.reading(stream).fits() { earlier.reading(stream).fits() }
+  }
+}
+
 // Between calls the range is at least this, so it can be split into as many as 2^32 parts.
 const min_range: u64 = 1 << 32
 

@@ -3,6 +3,7 @@
 // The miss that's expected picks a scale. The scale says how many low bits are just noise, and are
 // written raw. What's above them is one symbol, whose odds are learned for each scale.
 import ./canvas { Miss }
+import ./lockstep { Pair }
 import ./odds { Symbol, SymbolOdds }
 import ./range_coder { BitCount, Coder }
 import ./reading { Reading }

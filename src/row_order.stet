@@ -1,25 +1,45 @@
 // Plain row order: left to right and top to bottom, guessing that a cell lies on the plane through
 // the three before it.
 import ./canvas { Canvas, Cell, Neighbor, cell_at, stride }
-import ./model { Model }
-import ./range_coder { Coder }
+import ./lockstep { Pair }
+import ./model { Model, ground_agrees, water_agrees }
+import ./range_coder { Coder, Decoder, Encoder, goes_on_from }
 import ./survey { Survey }
 
+part proofs/row_order
+
 pub fn code<C: Coder>(edit coder: C, edit canvas: Canvas, survey: Survey) {
+  claim goes_on_from(coder, old coder)
+
   var model = Model()
-  for row in 0..canvas.frame.rows {
-    for column in 0..canvas.frame.columns {
+  frame = canvas.frame
+  for row in 0..frame.rows {
+    for column in 0..frame.columns {
       cell = cell_at(column, row)
-      if not canvas.surveyed[cell] { continue }
-
-      actual = survey.heights[cell]
-      beside = cell + if canvas.flat[cell - 1] { -1 } else { -stride }
-      if model.code_water(edit coder, edit canvas, cell, actual, beside) { continue }
-
-      guess = plane_guess(canvas, cell) else model.last_height
-      model.code_ground(edit coder, edit canvas, cell, actual, guess, model.scale_at(canvas, cell))
+      code_cell(edit coder, edit model, edit canvas, cell, survey.heights[cell])
     }
   }
+}
+
+inline fn code_cell<C: Coder>(
+  edit coder: C,
+  edit model: Model,
+  edit canvas: Canvas,
+  cell: Cell,
+  actual: i32,
+) {
+  claim goes_on_from(coder, old coder)
+
+  if not canvas.surveyed[cell] { return }
+  if model.code_water(edit coder, edit canvas, cell, actual, water_side(canvas, cell)) { return }
+
+  guess = plane_guess(canvas, cell) else model.last_height
+  model.code_ground(edit coder, edit canvas, cell, actual, guess, model.scale_at(canvas, cell))
+}
+
+// Returns the cell to the left if that's water, and otherwise the one above.
+inline fn water_side(canvas: Canvas, cell: Cell) -> Int {
+  cell + if canvas.flat[cell - 1] { -1 } else { -stride }
 }
 
 const corner = Neighbor.left.bit() | Neighbor.above.bit() | Neighbor.above_left.bit()

@@ -2,10 +2,13 @@
 import ./canvas { Canvas }
 import ./flood_order
 import ./holes
+import ./lockstep { Pair }
 import ./range_coder { Coder, Decoder, Encoder }
 import ./row_order
 import ./survey { Survey }
 import ./tile { Frame, Tile }
+
+part proofs/tile_codec
 
 pub type Order = rows | flood
 

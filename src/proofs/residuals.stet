@@ -57,3 +57,30 @@ proof fn halves_rejoin(whole: u32, shift: Int, high: u32, low: u32) {
   require 0 <= shift < 32, high == whole >> shift, low == whole % (1 << shift)
   claim (high <<% shift) | low == whole
 }
+
+pub fn Residuals.coded<C: Coder>(
+  take self,
+  take coder: C,
+  height: i32,
+  guess: i32,
+  scale: Scale,
+) -> (C, (Residuals, i32)) {
+  in_stream = @code(edit coder, height, guess, scale)
+  (coder, (self, in_stream))
+}
+
+pub proof fn height_agrees(
+  pair: Pair,
+  residuals: Residuals,
+  height: i32,
+  ignored: i32,
+  guess: i32,
+  scale: Scale,
+) {
+  require residuals.coded(pair.encoder, height, guess, scale) returns _
+  require residuals.coded(pair.decoder, ignored, guess, scale) returns _
+  claim pair.stays_in_step(
+    residuals.coded(pair.encoder, height, guess, scale),
+    residuals.coded(pair.decoder, ignored, guess, scale),
+  )
+}
