@@ -4,10 +4,9 @@
 // Each millimeter of the 262 meters above the spring has its own queue, and three tiers of bits say
 // which queues have cells. So nothing is compared, except in a tile that's steeper than that.
 import ./canvas { Cell }
+import ./level_set { Level, LevelSet, level_count }
 
-const level_count = 64 * 64 * 64
-
-type Level = Int where 0 <= it < level_count
+part proofs/frontier
 
 // Cells are numbered as they arrive. A tile has at most 2^16, and none arrives twice.
 type Arrival = u16
@@ -15,25 +14,38 @@ type Arrival = u16
 // A level's queue is a ring, in which the newest entry leads back to the oldest.
 data Entry { cell: u32, next: Arrival }
 
+// What proofs know of each cell that has arrived.
+pub data Visit { height: i32, cell: Cell, is_waiting: Bool }
+
 pub type Frontier {
   spring_height: i32,
   entries: List<Entry> = [],
   newest: Box<[Arrival; level_count]>,  // meaningful only for a level that's occupied
   occupied: LevelSet,
   outliers: Heap<Int>,  // the ranks of the cells that have no level
+  pub readonly visits: ProofOnly<List<Visit>> = proof_only([]),
 }
+  claim @entries.size == @visits.size <= 1 << 16
+  claim every at, visit in @visits { @entries[at].cell == visit.cell }
+  claim has_rings(levels_of(@visits, @spring_height), @entries, @newest, @occupied)
+  claim has_outliers(@visits, @spring_height, @outliers.items())
 
 pub fn Frontier.new(spring_height: i32) -> Frontier {
+  claim result.visits.is_empty()
+
   Frontier {
     spring_height,
     newest: Box.of([Arrival(0); level_count]),
-    occupied: LevelSet { bottom: Box.of([u64(0); 64 * 64]) },
+    occupied: LevelSet(),
     outliers: Heap(),
   }
 }
 
 pub inline fn Frontier.add(edit self, height: i32, cell: Cell) {
+  claim @visits == old @visits + [Visit { height, cell, is_waiting: true }]
+
   arrival = Arrival(@entries.size)
+  @visits = proof_only(@visits + [Visit { height, cell, is_waiting: true }])
   @entries.push(Entry { cell: u32(cell), next: arrival })
   rise = Int(height) - @spring_height
   level = Level.of(rise) else {
@@ -49,15 +61,43 @@ pub inline fn Frontier.add(edit self, height: i32, cell: Cell) {
   @occupied.add(level)
 }
 
+// Whether a cell is the lowest that's waiting, and arrived before any others as low.
+pub spec fn is_next(visits: [Visit], at: Int) -> Bool {
+  0 <= at < visits.size and visits[at].is_waiting and every other, visit in visits {
+    if visit.is_waiting {
+      visits[at].height < visit.height or (visits[at].height == visit.height and at <= other)
+    }
+  }
+}
+
+pub spec fn after_leaving(visits: [Visit], at: Int) -> List<Visit> {
+  require 0 <= at < visits.size
+
+  visits.with_item_at(at, Visit { ..visits[at], is_waiting: false })
+}
+
 pub inline fn Frontier.take_lowest(edit self) -> Cell? {
+  claim if result is some(cell) {
+    any at, visit in old @visits {
+      is_next(old @visits, at) and cell == visit.cell and @visits == after_leaving(old @visits, at)
+    }
+  } else {
+    @visits == old @visits and every visit in @visits { not visit.is_waiting }
+  }
+
   if @occupied.is_empty() or (@outliers.peek() is some(lowest) and lowest < 0) {
     arrival = Arrival.wrap(try @outliers.pop((a, b) => a < b))
+    prove is_next(@visits, arrival)
+    proof outlier_leaves(@visits, @spring_height, (old @outliers).items(), @outliers.items())
+    @visits = proof_only(after_leaving(@visits, arrival))
     return Cell(@entries[arrival].cell)
   }
 
   level = @occupied.lowest()
   newest = @newest[level]
   oldest = @entries[newest].next
+  prove is_next(@visits, oldest)
+  @visits = proof_only(after_leaving(@visits, oldest))
   @entries[newest].next = @entries[oldest].next
   @occupied.remove_if(oldest == newest, level)
   Cell(@entries[oldest].cell)
@@ -73,32 +113,4 @@ fn rank(rise: Rise, arrival: Arrival) -> Int {
 
 pub proof fn lower_then_older_ranks_first(a_rise: Rise, a: Arrival, b_rise: Rise, b: Arrival) {
   claim (rank(a_rise, a) < rank(b_rise, b)) == (a_rise < b_rise or (a_rise == b_rise and a < b))
-}
-
-// A bit in `middle` is set if its word of `bottom` has any, and likewise for `top`.
-type LevelSet { top: u64 = 0, middle: [u64; 64] = [0; 64], bottom: Box<[u64; 64 * 64]> }
-
-fn LevelSet.is_empty(self) -> Bool { @top == 0 }
-
-fn LevelSet.has(self, level: Level) -> Bool { (@bottom[level >> 6] >> (level & 63)) & 1 == 1 }
-
-inline fn LevelSet.add(edit self, level: Level) {
-  @bottom[level >> 6] |= u64(1) << (level & 63)
-  @middle[level >> 12] |= u64(1) << ((level >> 6) & 63)
-  @top |= u64(1) << (level >> 12)
-}
-
-// Whether a queue has run out is hard to predict, so this takes the condition and doesn't branch.
-inline fn LevelSet.remove_if(edit self, condition: Bool, level: Level) {
-  @bottom[level >> 6] &= ~(u64(Int(condition)) << (level & 63))
-  @middle[level >> 12] &= ~(u64(Int(@bottom[level >> 6] == 0)) << ((level >> 6) & 63))
-  @top &= ~(u64(Int(@middle[level >> 12] == 0)) << (level >> 12))
-}
-
-inline fn LevelSet.lowest(self) -> Level {
-  require not @is_empty()
-
-  high = @top.trailing_zeros()
-  word = 64 * high + @middle[high].trailing_zeros()
-  64 * word + @bottom[word].trailing_zeros()
 }
