@@ -4,6 +4,8 @@
 // canvas goes the same way when unpacking, even if it reads cells that aren't known yet.
 import ./tile { Frame, Tile, max_side }
 
+part proofs/canvas
+
 // A margin of unsurveyed cells lets every cell look at its neighbors without testing for an edge.
 const margin = 2
 pub const stride = max_side + 2 * margin
@@ -56,6 +58,12 @@ pub type Mask = Box<[Bool; area]>
 
 pub fn empty_mask() -> Mask { Box.of([false; area]) }
 
+pub spec fn stays_inside(mask: Mask, frame: Frame) -> Bool {
+  every at in 0..area {
+    if mask[at] { is_inside(frame, at) }
+  }
+}
+
 // Every tile gets room for the largest, so that no Cell or neighbor of one needs a bounds check.
 pub type Canvas {
   pub readonly frame: Frame,
@@ -68,6 +76,9 @@ pub type Canvas {
 }
 
 pub fn Canvas.new(frame: Frame, take surveyed: Mask) -> Canvas {
+  claim result.frame == frame, result.surveyed == surveyed
+  claim if stays_inside(surveyed, frame) { result.is_fresh() }
+
   Canvas {
     frame,
     heights: Box.of([i32(0); area]),
@@ -78,9 +89,23 @@ pub fn Canvas.new(frame: Frame, take surveyed: Mask) -> Canvas {
 }
 
 pub fn Canvas.tile(self) -> Tile {
+  claim result.frame == @frame
+  claim every at, value in result.cells { value == @value_at(cell_of(@frame, at)) }
+
   var tile = Tile.blank(@frame)
   for row in 0..@frame.rows {
+    invariant tile.frame == @frame
+    invariant every at in 0..row * @frame.columns {
+      tile.cells[at] == @value_at(cell_of(@frame, at))
+    }
+
     for column in 0..@frame.columns {
+      invariant tile.frame == @frame
+      invariant every at in 0..row * @frame.columns + column {
+        tile.cells[at] == @value_at(cell_of(@frame, at))
+      }
+
+      proof cell_of_index(@frame, column, row)
       cell = cell_at(column, row)
       tile.cells[row * @frame.columns + column] = if @frame.no_data is some(hole)
           and not @surveyed[cell] {
@@ -99,24 +124,42 @@ pub inline fn Canvas.height_of(self, cell: Cell, neighbor: Neighbor) -> i32 {
 }
 
 pub fn Canvas.known_around(self, cell: Cell) -> Neighbors {
+  claim if @is_sound() {
+    every k in 0..ring_size {
+      if @surveyed[cell + offset_of(k)] { ((result >> k) & 1 == 1) == @knows(cell + offset_of(k)) }
+    }
+  }
+
   Int(@around[cell]) & ((1 << neighbor_count) - 1)
 }
 
 // Whether a cell was surveyed, and isn't known yet. The cell to its right has been told if it is.
 pub fn Canvas.is_waiting(self, cell: Cell) -> Bool {
+  claim result == @waits_at(cell)
+
   @surveyed[cell] and Int(@around[cell + 1]) & Neighbor.left.bit() == 0
 }
 
 // Makes a cell known. Its neighbors are told now, so that each has one word to read on its turn.
 pub inline fn Canvas.settle(edit self, cell: Cell, height: i32, miss: Miss) {
+  claim @has_settled(old self, cell), @heights[cell] == height
+
   @heights[cell] = height
   for k in 0..neighbor_count {
+    invariant if tells_alike(old @around) and not is_known(old @around, cell) {
+      has_told(@around, old @around, cell, k)
+    }
+
+    spec before = @around
     neighbor = Neighbor.all[k]
     news = ((u32(miss) * neighbor.say) << neighbor_count) | u32(neighbor.bit())
 
     // This never wraps, since the says add up to 16 and a miss has 16 bits.
     edit word = @around[cell - neighbor.offset()]
     word = word +% news
+    proof if tells_alike(old @around) and not is_known(old @around, cell) {
+      tells_one_more(old @around, before, @around, cell, k, news)
+    }
   }
 }
 

@@ -2,7 +2,7 @@
 //
 // A row that's like the one above takes a single bit, which soon costs almost nothing. In other
 // rows, each cell's bit has odds that are learned for the pattern of the cells before it.
-import ./canvas { Cell, Mask, Neighbor, area, cell_at, empty_mask, is_inside, stride }
+import ./canvas { Cell, Mask, Neighbor, area, cell_at, empty_mask, is_inside, stays_inside, stride }
 import ./lockstep { Pair, bit_agrees }
 import ./odds { BitOdds }
 import ./range_coder { Coder, Decoder, Encoder }
@@ -23,12 +23,6 @@ fn pattern_before(surveyed: [Bool], cell: Cell) -> Size {
 pub spec fn is_copied(mask: Mask, survey: Survey, frame: Frame, end: Int) -> Bool {
   every at in 0..area {
     if at < end and is_inside(frame, at) { mask[at] == survey.surveyed[at] }
-  }
-}
-
-pub spec fn stays_inside(mask: Mask, frame: Frame) -> Bool {
-  every at in 0..area {
-    if mask[at] { is_inside(frame, at) }
   }
 }
 

@@ -36,6 +36,8 @@ pub inline fn Model.code_water<C: Coder>(
   beside: Int,
 ) -> Bool {
   claim goes_on_from(coder, old coder)
+  claim if result { canvas.has_settled(old canvas, cell) } else { identical(canvas, old canvas) }
+  claim if result and coder.is_writing() { canvas.heights[cell] == actual }
 
   if not canvas.flat[beside] { return false }
   level = canvas.heights[beside]
@@ -63,8 +65,14 @@ pub inline fn Model.code_ground<C: Coder>(
   scale: Scale,
 ) {
   claim goes_on_from(coder, old coder)
+  claim canvas.has_settled(old canvas, cell)
+  claim if coder.is_writing() { canvas.heights[cell] == actual }
 
   height = @residuals.code(edit coder, actual, guess, scale)
+  prove if coder.is_writing() {
+    coder.reading([]) == (old @residuals).read_height((old coder).reading([]), actual, guess, scale)
+  }
+
   miss = miss_of(height, guess)
   canvas.settle(cell, height, miss)
 

@@ -1,6 +1,6 @@
 // Plain row order: left to right and top to bottom, guessing that a cell lies on the plane through
 // the three before it.
-import ./canvas { Canvas, Cell, Neighbor, cell_at, stride }
+import ./canvas { Canvas, Cell, Neighbor, area, cell_at, stride }
 import ./lockstep { Pair }
 import ./model { Model, ground_agrees, water_agrees }
 import ./range_coder { Coder, Decoder, Encoder, goes_on_from }
@@ -10,11 +10,20 @@ part proofs/row_order
 
 pub fn code<C: Coder>(edit coder: C, edit canvas: Canvas, survey: Survey) {
   claim goes_on_from(coder, old coder)
+  claim if coder.is_writing() and (old canvas).is_sound() { survey.is_drawn_on(canvas, area) }
 
   var model = Model()
   frame = canvas.frame
   for row in 0..frame.rows {
+    invariant if coder.is_writing() and (old canvas).is_sound() {
+      survey.is_drawn_on(canvas, cell_at(0, 0) + row * stride)
+    }
+
     for column in 0..frame.columns {
+      invariant if coder.is_writing() and (old canvas).is_sound() {
+        survey.is_drawn_on(canvas, cell_at(0, row) + column)
+      }
+
       cell = cell_at(column, row)
       code_cell(edit coder, edit model, edit canvas, cell, survey.heights[cell])
     }
@@ -29,6 +38,13 @@ inline fn code_cell<C: Coder>(
   actual: i32,
 ) {
   claim goes_on_from(coder, old coder)
+  claim if canvas.surveyed[cell] {
+    canvas.has_settled(old canvas, cell)
+  } else {
+    identical(canvas, old canvas)
+  }
+
+  claim if canvas.surveyed[cell] and coder.is_writing() { canvas.heights[cell] == actual }
 
   if not canvas.surveyed[cell] { return }
   if model.code_water(edit coder, edit canvas, cell, actual, water_side(canvas, cell)) { return }
