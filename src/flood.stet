@@ -4,12 +4,40 @@
 // the one that it reached first. It goes to each of that cell's eight neighbors that's not yet
 // known, in row order. It can't cross a hole, so when it has nowhere left to go, it wells up again
 // at the first unknown cell in row order.
-import ./canvas { Canvas, Cell, Mask, Neighbor, area, cell_at, ring_size, stride }
-import ./frontier { Frontier }
+import ./canvas { Canvas, Cell, Mask, Neighbor, area, cell_at, offset_of, ring_size }
+import ./frontier { Frontier, Visit }
 import ./survey { Survey }
+import ./tile { max_side }
+
+part proofs/flood
+
+pub spec fn is_done_before(canvas: Canvas, end: Int) -> Bool {
+  every cell: Cell {
+    if cell < end { not canvas.waits_at(cell) }
+  }
+}
+
+// Whether a cell is known, and touches one that's waiting.
+pub spec fn is_on_shore(canvas: Canvas, cell: Cell) -> Bool {
+  opaque
+
+  canvas.knows(cell) and any k in 0..ring_size { canvas.waits_at(cell + offset_of(k)) }
+}
+
+pub spec fn is_lowest(canvas: Canvas, cell: Cell) -> Bool {
+  every other: Cell {
+    if is_on_shore(canvas, other) { canvas.heights[cell] <= canvas.heights[other] }
+  }
+}
 
 // The spring is waiting, unless the tile is all hole or the stream is damaged.
 pub fn first_cell(canvas: Canvas, spring: Cell) -> Cell? {
+  claim if result is some(cell) {
+    canvas.waits_at(cell)
+  } else if canvas.is_sound() {
+    is_done_before(canvas, area)
+  }
+
   if canvas.is_waiting(spring) { spring } else { next_waiting(canvas, cell_at(0, 0)) }
 }
 
@@ -23,6 +51,12 @@ pub type Flood {
 
 // Takes the first cell, once it has been settled.
 pub inline fn Flood.new(canvas: Canvas, first: Cell) -> Flood {
+  claim if canvas.is_sound()
+      and canvas.surveyed[first]
+      and every cell: Cell { canvas.knows(cell) == (cell == first) } {
+    result.suits(canvas)
+  }
+
   var flood = Flood {
     rings: surveyed_rings(canvas.surveyed),
     frontier: Box.of(Frontier(canvas.heights[first])),
@@ -30,14 +64,36 @@ pub inline fn Flood.new(canvas: Canvas, first: Cell) -> Flood {
     searched: cell_at(0, 0),
   }
 
-  flood.reach(canvas, first)
+  flood.frontier.add(canvas.heights[first], first)
   flood
 }
 
 // Returns the next cell, and the one that the water comes from unless it wells up there. The
 // caller has to settle the cell, and then `reach` it.
 pub inline fn Flood.next(edit self, canvas: Canvas) -> (Cell, Cell?)? {
+  spec suited = (old self).suits(canvas)
+
+  // It only goes to a cell that's waiting, and only ends when there are none.
+  claim if suited and result is some((cell, _)) { canvas.waits_at(cell) and @awaits(canvas, cell) }
+  claim if suited and result is none { is_done_before(canvas, area) }
+
+  // It finishes the ring that it's on, and then turns to the lowest cell of the shore.
+  claim if suited and result is some((cell, some(from))) {
+    canvas.knows(from)
+      and (any k in 0..ring_size { cell == from + offset_of(k) })
+      and if old @sides_left != 0 { from == old @from } else { is_lowest(canvas, from) }
+  }
+
+  // It only wells up when it can't spread, and then at the first cell that's waiting.
+  claim if suited and result is some((cell, none)) {
+    is_done_before(canvas, cell) and every other: Cell { not is_on_shore(canvas, other) }
+  }
+
   while @sides_left == 0 {
+    invariant if suited { @suits(canvas) }
+    invariant if old @sides_left != 0 { @from == old @from and @sides_left != 0 }
+    invariant if suited and old @sides_left == 0 and @sides_left != 0 { is_lowest(canvas, @from) }
+
     @from = @frontier.take_lowest() else {
       @searched = try next_waiting(canvas, @searched)
       return (@searched, none)
@@ -50,6 +106,12 @@ pub inline fn Flood.next(edit self, canvas: Canvas) -> (Cell, Cell?)? {
 }
 
 pub inline fn Flood.reach(edit self, canvas: Canvas, cell: Cell) {
+  claim every before: Canvas {
+    if (old self).awaits(before, cell) and canvas.has_settled(before, cell) { @suits(canvas) }
+  } by {
+    reaching_suits(old self, self, before, canvas, cell)
+  }
+
   @sides_left &= @sides_left -% 1
 
   // A cell with nowhere to spread would only pass through the frontier.
@@ -58,6 +120,10 @@ pub inline fn Flood.reach(edit self, canvas: Canvas, cell: Cell) {
 
 // Returns the set of cells in a cell's ring that are waiting.
 inline fn open_sides(rings: Rings, canvas: Canvas, cell: Cell) -> u8 {
+  claim if canvas.is_sound() and rings_match(rings, canvas.surveyed) {
+    sides_match(result, canvas, cell) and if result == 0 { not is_on_shore(canvas, cell) }
+  }
+
   rings[cell] & ~u8.wrap(canvas.known_around(cell))
 }
 
@@ -67,23 +133,46 @@ const ring_offsets: List<Int> = Neighbor.all[..ring_size].map(neighbor => neighb
 type Rings = Box<[u8; area]>
 
 simd fn surveyed_rings(surveyed: Mask) -> Rings {
+  claim rings_match(result, surveyed)
+
   var rings = Box.of([u8(0); area])
-  for cell in stride + 1..area - stride - 1 {
-    var ring = u8(0)
-    for k in 0..ring_size {
-      ring |= u8(Int(surveyed[cell + Neighbor.all[k].offset()])) << k
+  for cell in cell_at(0, 0)..cell_at(max_side - 1, max_side - 1) + 1 {
+    invariant every done: Cell {
+      if done < cell { ring_matches(rings[done], surveyed, done) }
     }
 
-    rings[cell] = ring
+    rings[cell] = surveyed_ring(surveyed, cell)
   }
 
   rings
 }
 
+inline fn surveyed_ring(surveyed: Mask, cell: Cell) -> u8 {
+  claim ring_matches(result, surveyed, cell)
+
+  var ring = u8(0)
+  for k in 0..ring_size {
+    invariant every j in 0..ring_size {
+      has_side(ring, j) == (j < k and surveyed[cell + offset_of(j)])
+    }
+
+    ring |= u8(Int(surveyed[cell + Neighbor.all[k].offset()])) << k
+  }
+
+  ring
+}
+
 // Each search starts where the last one stopped, so that all of them take one pass.
 fn next_waiting(canvas: Canvas, start: Cell) -> Cell? {
+  claim if result is some(cell) { canvas.waits_at(cell) }
+  claim if canvas.is_sound() and is_done_before(canvas, start) {
+    is_done_before(canvas, if result is some(cell) { Int(cell) } else { area })
+  }
+
   last = cell_at(canvas.frame.columns - 1, canvas.frame.rows - 1)
   for cell in start..last + 1 {
+    invariant if is_done_before(canvas, start) { is_done_before(canvas, cell) }
+
     if canvas.is_waiting(cell) { return cell }
   }
 

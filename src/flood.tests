@@ -1,3 +1,4 @@
+import ./canvas { stride }
 import ./terrain { Landscape, Patchwork, hole, rugged, tile_of, valley }
 import ./tile { Tile }
 

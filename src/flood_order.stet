@@ -1,6 +1,6 @@
 // Flood order: from the lowest cell upward, guessing each height from the slope already seen.
-import ./canvas { Canvas, Cell, cell_at, stride }
-import ./flood { Flood }
+import ./canvas { Canvas, Cell, area, cell_at, stride }
+import ./flood { Flood, is_done_before }
 import ./lockstep { Pair }
 import ./model { Model, ground_agrees, water_agrees }
 import ./range_coder { Coder, Decoder, Encoder, goes_on_from }
@@ -20,6 +20,8 @@ fn Learner.new() -> Learner {
 
 pub inline fn code<C: Coder>(edit coder: C, edit canvas: Canvas, survey: Survey) {
   claim goes_on_from(coder, old coder)
+  claim if (old canvas).is_fresh() { is_done_before(canvas, area) }
+  claim if (old canvas).is_fresh() and coder.is_writing() { survey.is_drawn_on(canvas, area) }
 
   first = flood.first_cell(canvas, code_spring(edit coder, survey, canvas.frame)) else return
   code_from(edit coder, edit canvas, survey, first)
@@ -27,6 +29,9 @@ pub inline fn code<C: Coder>(edit coder: C, edit canvas: Canvas, survey: Survey)
 
 inline fn code_from<C: Coder>(edit coder: C, edit canvas: Canvas, survey: Survey, first: Cell) {
   claim goes_on_from(coder, old coder)
+  spec was_fresh = (old canvas).is_fresh() and (old canvas).waits_at(first)
+  claim if was_fresh { is_done_before(canvas, area) }
+  claim if was_fresh and coder.is_writing() { survey.is_drawn_on(canvas, area) }
 
   var learner = Learner()
   learner.code_cell(edit coder, edit canvas, first, survey.heights[first], none)
@@ -34,6 +39,12 @@ inline fn code_from<C: Coder>(edit coder: C, edit canvas: Canvas, survey: Survey
   var water = Flood(canvas, first)
   while water.next(canvas) is some((cell, from)) {
     invariant goes_on_from(coder, old coder)
+    invariant if was_fresh { water.suits(canvas) }
+    invariant if was_fresh and coder.is_writing() {
+      every known: Cell {
+        if canvas.knows(known) { canvas.heights[known] == survey.heights[known] }
+      }
+    }
 
     learner.code_cell(edit coder, edit canvas, cell, survey.heights[cell], from)
     water.reach(canvas, cell)
@@ -49,6 +60,8 @@ inline fn Learner.code_cell<C: Coder>(
   from: Cell?,
 ) {
   claim goes_on_from(coder, old coder)
+  claim canvas.has_settled(old canvas, cell)
+  claim if coder.is_writing() { canvas.heights[cell] == actual }
 
   scale = @model.scale_at(canvas, cell)
   beside = from else {
