@@ -1,5 +1,5 @@
 // Packs and unpacks one tile: first its holes, and then its heights, in one range-coded stream.
-import ./canvas { Canvas }
+import ./canvas { Canvas, area, cell_of }
 import ./flood_order
 import ./holes
 import ./lockstep { Pair }
@@ -14,6 +14,11 @@ pub type Order = rows | flood
 
 // Returns the canvas that's in the stream.
 fn code<C: Coder>(edit coder: C, survey: Survey, frame: Frame, order: Order) -> Canvas {
+  claim result.frame == frame
+  claim if coder.is_writing() {
+    holes.is_copied(result.surveyed, survey, frame, area) and survey.is_drawn_on(result, area)
+  }
+
   var canvas = Canvas(frame, holes.code(edit coder, survey, frame))
   match order {
     :rows => row_order.code(edit coder, edit canvas, survey)
@@ -33,6 +38,13 @@ pub fn pack(tile: Tile) -> Packed {
 
   // Packing never makes a tile larger than plain row order would.
   claim result.stream.size <= result.size_by_rows
+
+  // What's kept unpacks to the same tile.
+  claim if decode(result.stream, result.order, tile.frame) returns unpacked {
+    unpacked == tile
+  } by {
+    every_cell_is_restored(tile, result.order)
+  }
 
   survey = Survey.of(tile)
   by_rows = encode_survey(survey, tile.frame, :rows)
@@ -59,4 +71,17 @@ fn encode_survey(survey: Survey, frame: Frame, order: Order) -> List<u8> {
 pub fn decode(bytes: [u8], order: Order, frame: Frame) -> Tile {
   var decoder = Decoder(bytes)
   code(edit decoder, Survey.blank(), frame, order).tile()
+}
+
+// Every height and every hole is restored exactly, in either order.
+pub proof fn every_cell_is_restored(tile: Tile, order: Order) {
+  require encode(tile, order) returns _, decode(encode(tile, order), order, tile.frame) returns _
+  claim decode(encode(tile, order), order, tile.frame) == tile
+
+  stream = encode(tile, order)
+  pair = Pair { encoder: Encoder(), decoder: Decoder(stream), stream }
+  reads_back(pair, Survey.of(tile), Survey.blank(), tile.frame, order)
+
+  canvas = coded(pair.encoder, Survey.of(tile), tile.frame, order).1
+  prove every at, value in tile.cells { canvas.value_at(cell_of(tile.frame, at)) == value }
 }

@@ -1,12 +1,12 @@
 part of tile_codec
 
-pub fn coded<C: Coder>(take coder: C, survey: Survey, frame: Frame, order: Order) -> (C, Canvas) {
+fn coded<C: Coder>(take coder: C, survey: Survey, frame: Frame, order: Order) -> (C, Canvas) {
   canvas = code(edit coder, survey, frame, order)
   (coder, canvas)
 }
 
 // Unpacking ends with the canvas that packing did.
-pub proof fn reads_back(pair: Pair, survey: Survey, blank: Survey, frame: Frame, order: Order) {
+proof fn reads_back(pair: Pair, survey: Survey, blank: Survey, frame: Frame, order: Order) {
   require coded(pair.encoder, survey, frame, order) returns _
   require coded(pair.decoder, blank, frame, order) returns _
   require pair.decoder.follows(pair.encoder, pair.stream)
