@@ -14,6 +14,9 @@ pub const area = stride * stride
 // The position of one of a tile's cells in a Canvas's lists. Positions rise in row order.
 pub type Cell = Int where margin * stride + margin <= it < area - margin * stride - margin
 
+// A position in those lists, which may be in the margin.
+pub type Position = Int where 0 <= it < area
+
 pub fn cell_at(column: Size, row: Size) -> Cell {
   require column < max_side, row < max_side
 
@@ -146,7 +149,7 @@ pub inline fn Canvas.settle(edit self, cell: Cell, height: i32, miss: Miss) {
 
   @heights[cell] = height
   for k in 0..neighbor_count {
-    invariant if tells_alike(old @around) and not is_known(old @around, cell) {
+    invariant if is_consistent(old @around) and not is_known(old @around, cell) {
       has_told(@around, old @around, cell, k)
     }
 
@@ -157,7 +160,7 @@ pub inline fn Canvas.settle(edit self, cell: Cell, height: i32, miss: Miss) {
     // This never wraps, since the says add up to 16 and a miss has 16 bits.
     edit word = @around[cell - neighbor.offset()]
     word = word +% news
-    proof if tells_alike(old @around) and not is_known(old @around, cell) {
+    proof if is_consistent(old @around) and not is_known(old @around, cell) {
       tells_one_more(old @around, before, @around, cell, k, news)
     }
   }
@@ -171,5 +174,7 @@ const shares: List<u32> = List.filled_by(1 << neighbor_count, known => {
 
 // Returns the mean miss of a cell's known neighbors, in sixteenths of a millimeter.
 pub fn Canvas.mean_miss_around(self, cell: Cell) -> Int {
+  claim if @is_sound() { 0 <= result <= 16 * Miss.max_value() } by { mean_fits(@around[cell]) }
+
   (Int(@around[cell] >> neighbor_count) * Int(shares[@known_around(cell)])) >> 12
 }

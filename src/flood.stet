@@ -4,7 +4,9 @@
 // the one that it reached first. It goes to each of that cell's eight neighbors that's not yet
 // known, in row order. It can't cross a hole, so when it has nowhere left to go, it wells up again
 // at the first unknown cell in row order.
-import ./canvas { Canvas, Cell, Mask, Neighbor, area, cell_at, offset_of, ring_size }
+import ./canvas {
+  Canvas, Cell, Mask, Neighbor, area, cell_at, is_cell, is_inside, offset_of, ring_size, stride,
+}
 import ./frontier { Frontier, Visit }
 import ./survey { Survey }
 import ./tile { max_side }
@@ -48,12 +50,14 @@ pub type Flood {
   sides_left: u8 = 0,       // the cells of its ring that are still waiting
   searched: Cell,           // no cell before this one is waiting
 }
+  claim leads_to_cells(@sides_left, @from)
+  claim every cell: Cell { leads_to_cells(@rings[cell], cell) }
 
 // Takes the first cell, once it has been settled.
 pub inline fn Flood.new(canvas: Canvas, first: Cell) -> Flood {
-  claim if canvas.is_sound()
-      and canvas.surveyed[first]
-      and every cell: Cell { canvas.knows(cell) == (cell == first) } {
+  proved require canvas.is_sound()
+  claim never panics
+  claim if canvas.surveyed[first] and every cell: Cell { canvas.knows(cell) == (cell == first) } {
     result.suits(canvas)
   }
 
@@ -71,6 +75,7 @@ pub inline fn Flood.new(canvas: Canvas, first: Cell) -> Flood {
 // Returns the next cell, and the one that the water comes from unless it wells up there. The
 // caller has to settle the cell, and then `reach` it.
 pub inline fn Flood.next(edit self, canvas: Canvas) -> (Cell, Cell?)? {
+  claim never panics
   spec suited = (old self).suits(canvas)
 
   // It only goes to a cell that's waiting, and only ends when there are none.
@@ -93,6 +98,7 @@ pub inline fn Flood.next(edit self, canvas: Canvas) -> (Cell, Cell?)? {
     invariant if suited { @suits(canvas) }
     invariant if old @sides_left != 0 { @from == old @from and @sides_left != 0 }
     invariant if suited and old @sides_left == 0 and @sides_left != 0 { is_lowest(canvas, @from) }
+    decreases @frontier.visits.count(visit => visit.is_waiting)
 
     @from = @frontier.take_lowest() else {
       @searched = try next_waiting(canvas, @searched)
@@ -105,7 +111,11 @@ pub inline fn Flood.next(edit self, canvas: Canvas) -> (Cell, Cell?)? {
   (@from + ring_offsets[@sides_left.trailing_zeros()], @from)
 }
 
+pub inline fn Flood.has_room(self) -> Bool { @frontier.has_room() }
+
 pub inline fn Flood.reach(edit self, canvas: Canvas, cell: Cell) {
+  require @has_room()
+  claim never panics
   claim every before: Canvas {
     if (old self).awaits(before, cell) and canvas.has_settled(before, cell) { @suits(canvas) }
   } by {
@@ -120,6 +130,7 @@ pub inline fn Flood.reach(edit self, canvas: Canvas, cell: Cell) {
 
 // Returns the set of cells in a cell's ring that are waiting.
 inline fn open_sides(rings: Rings, canvas: Canvas, cell: Cell) -> u8 {
+  claim if leads_to_cells(rings[cell], cell) { leads_to_cells(result, cell) }
   claim if canvas.is_sound() and rings_match(rings, canvas.surveyed) {
     sides_match(result, canvas, cell) and if result == 0 { not is_on_shore(canvas, cell) }
   }
@@ -127,6 +138,7 @@ inline fn open_sides(rings: Rings, canvas: Canvas, cell: Cell) -> u8 {
   rings[cell] & ~u8.wrap(canvas.known_around(cell))
 }
 
+const cells_end = cell_at(max_side - 1, max_side - 1) + 1
 const ring_offsets: List<Int> = Neighbor.all[..ring_size].map(neighbor => neighbor.offset())
 
 // For each cell, the set of cells in its ring that were surveyed.
@@ -136,7 +148,7 @@ simd fn surveyed_rings(surveyed: Mask) -> Rings {
   claim rings_match(result, surveyed)
 
   var rings = Box.of([u8(0); area])
-  for cell in cell_at(0, 0)..cell_at(max_side - 1, max_side - 1) + 1 {
+  for cell in cell_at(0, 0)..cells_end {
     invariant every done: Cell {
       if done < cell { ring_matches(rings[done], surveyed, done) }
     }
@@ -182,7 +194,8 @@ fn next_waiting(canvas: Canvas, start: Cell) -> Cell? {
 // Returns the first of the lowest surveyed cells, or the first cell if the tile is all hole.
 pub fn lowest_cell(survey: Survey) -> Cell {
   var lowest = cell_at(0, 0), lowest_height = Int.max_value()
-  for cell, height in survey.heights {
+  for cell in cell_at(0, 0)..cells_end {
+    height = survey.heights[cell]
     if height < lowest_height and survey.surveyed[cell] { (lowest, lowest_height) = (cell, height) }
   }
 

@@ -1,4 +1,3 @@
-import ./canvas { stride }
 import ./terrain { Landscape, Patchwork, hole, rugged, tile_of, valley }
 import ./tile { Tile }
 

@@ -1,5 +1,5 @@
 // Flood order: from the lowest cell upward, guessing each height from the slope already seen.
-import ./canvas { Canvas, Cell, area, cell_at, stride }
+import ./canvas { Canvas, Cell, area, cell_at, one_less_waits, stride }
 import ./flood { Flood, is_done_before }
 import ./lockstep { Pair }
 import ./model { Model, ground_agrees, water_agrees }
@@ -19,19 +19,29 @@ fn Learner.new() -> Learner {
 }
 
 pub inline fn code<C: Coder>(edit coder: C, edit canvas: Canvas, survey: Survey) {
+  proved require canvas.is_fresh()
   claim goes_on_from(coder, old coder)
-  claim if (old canvas).is_fresh() { is_done_before(canvas, area) }
-  claim if (old canvas).is_fresh() and coder.is_writing() { survey.is_drawn_on(canvas, area) }
+
+  // The flood reaches every surveyed cell.
+  claim is_done_before(canvas, area)
+  claim if coder.is_writing() { survey.is_drawn_on(canvas, area) }
 
   first = flood.first_cell(canvas, code_spring(edit coder, survey, canvas.frame)) else return
   code_from(edit coder, edit canvas, survey, first)
 }
 
 inline fn code_from<C: Coder>(edit coder: C, edit canvas: Canvas, survey: Survey, first: Cell) {
+  proved require canvas.is_fresh(), canvas.waits_at(first)
+
+  // No cell is coded twice, and no hole is coded at all.
+  claim before Learner.code_cell(canvas: current, cell: next) { current.waits_at(next) }
+
+  // What `Flood.next` claims is true of each step.
+  claim before Flood.next(state, current) { state.suits(current) }
   claim goes_on_from(coder, old coder)
-  spec was_fresh = (old canvas).is_fresh() and (old canvas).waits_at(first)
-  claim if was_fresh { is_done_before(canvas, area) }
-  claim if was_fresh and coder.is_writing() { survey.is_drawn_on(canvas, area) }
+  claim never panics
+  claim is_done_before(canvas, area)
+  claim if coder.is_writing() { survey.is_drawn_on(canvas, area) }
 
   var learner = Learner()
   learner.code_cell(edit coder, edit canvas, first, survey.heights[first], none)
@@ -39,14 +49,20 @@ inline fn code_from<C: Coder>(edit coder: C, edit canvas: Canvas, survey: Survey
   var water = Flood(canvas, first)
   while water.next(canvas) is some((cell, from)) {
     invariant goes_on_from(coder, old coder)
-    invariant if was_fresh { water.suits(canvas) }
-    invariant if was_fresh and coder.is_writing() {
+    invariant water.suits(canvas)
+    invariant if coder.is_writing() {
       every known: Cell {
         if canvas.knows(known) { canvas.heights[known] == survey.heights[known] }
       }
     }
 
+    decreases canvas.waiting_before(area)
+
+    prove canvas.mean_miss_around(cell) < 1 << 20
+    spec before = canvas
     learner.code_cell(edit coder, edit canvas, cell, survey.heights[cell], from)
+    proof one_less_waits(before, canvas, cell, area)
+    prove water.has_room()
     water.reach(canvas, cell)
   }
 }
@@ -59,6 +75,8 @@ inline fn Learner.code_cell<C: Coder>(
   actual: i32,
   from: Cell?,
 ) {
+  require canvas.mean_miss_around(cell) < 1 << 20
+  claim never panics
   claim goes_on_from(coder, old coder)
   claim canvas.has_settled(old canvas, cell)
   claim if coder.is_writing() { canvas.heights[cell] == actual }

@@ -41,7 +41,15 @@ pub fn Frontier.new(spring_height: i32) -> Frontier {
   }
 }
 
+pub inline fn Frontier.has_room(self) -> Bool {
+  claim result == (@visits.size < 1 << 16)
+
+  @entries.size <= Arrival.max_value()
+}
+
 pub inline fn Frontier.add(edit self, height: i32, cell: Cell) {
+  require @has_room()
+  claim never panics
   claim @visits == old @visits + [Visit { height, cell, is_waiting: true }]
 
   arrival = Arrival(@entries.size)
@@ -103,7 +111,7 @@ pub inline fn Frontier.take_lowest(edit self) -> Cell? {
   Cell(@entries[oldest].cell)
 }
 
-type Rise = Int where it.abs() < 1 << 32
+type Rise = Int where -(1 << 32) < it < 1 << 32
 
 fn rank(rise: Rise, arrival: Arrival) -> Int {
   claim Arrival.wrap(result) == arrival

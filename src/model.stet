@@ -1,7 +1,7 @@
 // Codes one cell's height. Both orders use this, and differ in what they visit and how they guess.
 //
 // `actual` is always the height in the Survey, which is only for the Coder.
-import ./canvas { Canvas, Cell }
+import ./canvas { Canvas, Cell, Position }
 import ./lockstep { Pair }
 import ./range_coder { Coder, goes_on_from }
 import ./residuals { Residuals, Scale, height_agrees, miss_of, scale_for }
@@ -33,7 +33,7 @@ pub inline fn Model.code_water<C: Coder>(
   edit canvas: Canvas,
   cell: Cell,
   actual: i32,
-  beside: Int,
+  beside: Position,
 ) -> Bool {
   claim goes_on_from(coder, old coder)
   claim if result { canvas.has_settled(old canvas, cell) } else { identical(canvas, old canvas) }

@@ -42,6 +42,9 @@ fn low_bits(value: u32, count: BitCount) -> u32 {
 pub type Encoder { low: u64 = 0, range: u64 = u64.max_value(), output: List<u8> = [] }
   claim @range >= min_range
 
+  // If a carry may still come, there's a byte for it to stop at.
+  claim @low + @range <= 1 << 64 or any byte in @output { byte != 255 }
+
 pub fn Encoder.new() -> Encoder { Encoder {} }
 
 spec fn Encoder.place_in(self, stream: [u8]) -> Reading {
@@ -65,7 +68,8 @@ pub spec fn Encoder.leads_to(self, stream: [u8]) -> Bool { @reading(stream).fits
 
 // Keeps the `size` numbers of the range that begin at `start`.
 inline fn Encoder.narrow(edit self, start: u64, size: u64) {
-  proved require size > 0
+  proved require size > 0, start + size <= @range
+  claim never panics
   claim every stream: List<u8> {
     @reading(stream) == (old self).reading(stream).narrowed(start, size)
   } by {
@@ -89,11 +93,13 @@ inline fn Encoder.narrow(edit self, start: u64, size: u64) {
 
 // Adds 1 to a big-endian number. The range only ever narrows, so the sum can't outgrow the bytes.
 fn carry(edit bytes: [u8]) {
+  proved require any byte in bytes { byte != 255 }
+  claim never panics
   claim leading(bytes, bytes.size) == leading(old bytes, bytes.size) + 1
 
   var at = bytes.size - 1
   while bytes[at] == 255 {
-    invariant -1 <= at < bytes.size
+    invariant 0 <= at < bytes.size
     invariant every k in 0..at + 1 { bytes[k] == (old bytes)[k] }
     invariant every k in at + 1..bytes.size { (old bytes)[k] == 255 and bytes[k] == 0 }
 

@@ -1,6 +1,6 @@
 // Plain row order: left to right and top to bottom, guessing that a cell lies on the plane through
 // the three before it.
-import ./canvas { Canvas, Cell, Neighbor, area, cell_at, stride }
+import ./canvas { Canvas, Cell, Neighbor, Position, area, cell_at, stride }
 import ./lockstep { Pair }
 import ./model { Model, ground_agrees, water_agrees }
 import ./range_coder { Coder, Decoder, Encoder, goes_on_from }
@@ -9,20 +9,22 @@ import ./survey { Survey }
 part proofs/row_order
 
 pub fn code<C: Coder>(edit coder: C, edit canvas: Canvas, survey: Survey) {
+  proved require canvas.is_fresh()
+  claim never panics
   claim goes_on_from(coder, old coder)
-  claim if coder.is_writing() and (old canvas).is_sound() { survey.is_drawn_on(canvas, area) }
+  claim if coder.is_writing() { survey.is_drawn_on(canvas, area) }
 
   var model = Model()
   frame = canvas.frame
   for row in 0..frame.rows {
-    invariant if coder.is_writing() and (old canvas).is_sound() {
-      survey.is_drawn_on(canvas, cell_at(0, 0) + row * stride)
-    }
+    spec start = cell_at(0, 0) + row * stride
+
+    invariant canvas.is_fresh_from(start)
+    invariant if coder.is_writing() { survey.is_drawn_on(canvas, start) }
 
     for column in 0..frame.columns {
-      invariant if coder.is_writing() and (old canvas).is_sound() {
-        survey.is_drawn_on(canvas, cell_at(0, row) + column)
-      }
+      invariant canvas.is_fresh_from(start + column)
+      invariant if coder.is_writing() { survey.is_drawn_on(canvas, start + column) }
 
       cell = cell_at(column, row)
       code_cell(edit coder, edit model, edit canvas, cell, survey.heights[cell])
@@ -54,7 +56,7 @@ inline fn code_cell<C: Coder>(
 }
 
 // Returns the cell to the left if that's water, and otherwise the one above.
-inline fn water_side(canvas: Canvas, cell: Cell) -> Int {
+inline fn water_side(canvas: Canvas, cell: Cell) -> Position {
   cell + if canvas.flat[cell - 1] { -1 } else { -stride }
 }
 

@@ -6,7 +6,7 @@ import ./kriging { precision }
 pub data Slope { sharp: Prediction, smooth: Prediction }
 
 // A sum of 12 heights, each times a 16-bit weight.
-pub type Prediction = Int where it.abs() <= neighbor_count << 46
+pub type Prediction = Int where -(neighbor_count << 46) <= it <= neighbor_count << 46
 
 // The cell has to have a known neighbor. Unknown ones are read too, but count for nothing.
 pub inline fn slope_at(canvas: Canvas, cell: Cell) -> Slope {
@@ -24,7 +24,7 @@ inline fn weigh(heights: [Height; neighbor_count], weights: [i16; neighbor_count
   var sum = 0
   for k in 0..neighbor_count {
     // This takes the overflow checks out of the loop.
-    invariant sum.abs() <= k << 46
+    invariant -(k << 46) <= sum <= k << 46
 
     sum += Int(weights[k]) * heights[k]
   }

@@ -40,9 +40,7 @@ pub fn pack(tile: Tile) -> Packed {
   claim result.stream.size <= result.size_by_rows
 
   // What's kept unpacks to the same tile.
-  claim if decode(result.stream, result.order, tile.frame) returns unpacked {
-    unpacked == tile
-  } by {
+  claim decode(result.stream, result.order, tile.frame) == tile by {
     every_cell_is_restored(tile, result.order)
   }
 
@@ -58,6 +56,9 @@ pub fn pack(tile: Tile) -> Packed {
 }
 
 pub fn encode(tile: Tile, order: Order) -> List<u8> {
+  claim never panics
+  claim terminates
+
   encode_survey(Survey.of(tile), tile.frame, order)
 }
 
@@ -69,13 +70,15 @@ fn encode_survey(survey: Survey, frame: Frame, order: Order) -> List<u8> {
 
 // Any bytes decode to some tile, so the caller has to compare it with a checksum.
 pub fn decode(bytes: [u8], order: Order, frame: Frame) -> Tile {
+  claim never panics
+  claim terminates
+
   var decoder = Decoder(bytes)
   code(edit decoder, Survey.blank(), frame, order).tile()
 }
 
 // Every height and every hole is restored exactly, in either order.
 pub proof fn every_cell_is_restored(tile: Tile, order: Order) {
-  require encode(tile, order) returns _, decode(encode(tile, order), order, tile.frame) returns _
   claim decode(encode(tile, order), order, tile.frame) == tile
 
   stream = encode(tile, order)

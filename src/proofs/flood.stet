@@ -3,6 +3,14 @@ part of flood
 
 spec fn has_side(sides: u8, k: Int) -> Bool { 0 <= k < ring_size and (sides >> k) & 1 == 1 }
 
+spec fn leads_to_cells(sides: u8, cell: Cell) -> Bool {
+  opaque
+
+  every k in 0..ring_size {
+    if has_side(sides, k) { is_cell(cell + offset_of(k)) }
+  }
+}
+
 spec fn ring_matches(ring: u8, surveyed: Mask, cell: Cell) -> Bool {
   every k in 0..ring_size { has_side(ring, k) == surveyed[cell + offset_of(k)] }
 }
@@ -32,8 +40,11 @@ pub spec fn Flood.suits(self, canvas: Canvas) -> Bool {
     and rings_match(@rings, canvas.surveyed)
     and is_done_before(canvas, @searched)
     and (@sides_left == 0 or (canvas.knows(@from) and sides_match(@sides_left, canvas, @from)))
+    and @frontier.visits.all_distinct(visit => visit.cell)
     and (every visit in @frontier.visits {
-      canvas.knows(visit.cell) and visit.height == canvas.heights[visit.cell]
+      canvas.surveyed[visit.cell]
+        and canvas.knows(visit.cell)
+        and visit.height == canvas.heights[visit.cell]
     })
     and every cell: Cell {
       if is_on_shore(canvas, cell) {
@@ -45,6 +56,8 @@ pub spec fn Flood.suits(self, canvas: Canvas) -> Bool {
 // Whether `cell` is the one to settle and reach next.
 pub spec fn Flood.awaits(self, canvas: Canvas, cell: Cell) -> Bool {
   opaque
+
+  claim if result { @has_room() } by { frontier_has_room(self, canvas, cell) }
 
   @suits(canvas)
     and canvas.waits_at(cell)
@@ -80,3 +93,21 @@ proof fn reaching_suits(was: Flood, flood: Flood, before: Canvas, canvas: Canvas
     prove sides_match(flood.sides_left, canvas, flood.from)
   }
 }
+
+// Numbers the cells of a full tile from 0.
+spec fn number_of(cell: Int) -> Int {
+  from_first = cell - cell_at(0, 0)
+  from_first / stride * max_side + from_first % stride
+}
+
+proof fn frontier_has_room(flood: Flood, canvas: Canvas, cell: Cell) {
+  require flood.suits(canvas), canvas.waits_at(cell)
+  claim flood.has_room()
+
+  visits = flood.frontier.visits + [Visit { height: 0, cell, is_waiting: true }]
+  prove visits.all_distinct(visit => visit.cell)
+  prove every visit in visits { is_inside(canvas.frame, visit.cell) }
+  pigeonhole_in_range(visits, visit => number_of(visit.cell), 0, 1 << 16)
+}
+
+pub fn Flood.peek(take self, canvas: Canvas) -> (Cell, Cell?)? { @next(canvas) }

@@ -1,12 +1,15 @@
 part of flood_order
 
 pub fn coded<C: Coder>(take coder: C, take canvas: Canvas, survey: Survey) -> (C, Canvas) {
+  proved require canvas.is_fresh()
+
   code(edit coder, edit canvas, survey)
   (coder, canvas)
 }
 
 // Unpacking ends with the canvas that packing did.
 pub proof fn reads_back(pair: Pair, canvas: Canvas, survey: Survey, blank: Survey) {
+  require canvas.is_fresh()
   require coded(pair.encoder, canvas, survey) returns _
   require coded(pair.decoder, canvas, blank) returns _
   claim pair.stays_in_step(coded(pair.encoder, canvas, survey), coded(pair.decoder, canvas, blank))
@@ -41,11 +44,14 @@ fn coded_from<C: Coder>(
   survey: Survey,
   first: Cell,
 ) -> (C, Canvas) {
+  proved require canvas.is_fresh(), canvas.waits_at(first)
+
   code_from(edit coder, edit canvas, survey, first)
   (coder, canvas)
 }
 
 proof fn floods_agree(pair: Pair, canvas: Canvas, survey: Survey, blank: Survey, first: Cell) {
+  require canvas.is_fresh(), canvas.waits_at(first)
   require coded_from(pair.encoder, canvas, survey, first) returns _
   require coded_from(pair.decoder, canvas, blank, first) returns _
   claim pair.stays_in_step(
@@ -70,6 +76,7 @@ proof fn every_pass_leads_to_stream(
   n: Int,
   later: Int,
 ) {
+  require canvas.is_fresh(), canvas.waits_at(first)
   require 0 <= n <= later
   require code_from<Encoder>.given(pair.encoder, canvas, survey, first)
     .after(later).coder
@@ -93,6 +100,7 @@ proof fn cells_agree(
   first: Cell,
   n: Int,
 ) {
+  require canvas.is_fresh(), canvas.waits_at(first)
   require n >= 0
   require code_from<Encoder>.given(pair.encoder, canvas, survey, first).reaches(n)
   require code_from<Decoder>.given(pair.decoder, canvas, blank, first).reaches(n)
@@ -131,7 +139,7 @@ proof fn cells_agree(
   learner = code_from<Encoder>.given(pair.encoder, canvas, survey, first).after(n - 1).learner
   before = code_from<Encoder>.given(pair.encoder, canvas, survey, first).after(n - 1).canvas
   water = code_from<Encoder>.given(pair.encoder, canvas, survey, first).after(n - 1).water
-  if next_of(water, before) is some((cell, from)) {
+  if water.peek(before) is some((cell, from)) {
     cell_agrees(
       Pair { ..pair, encoder, decoder },
       learner,
@@ -143,8 +151,6 @@ proof fn cells_agree(
     )
   }
 }
-
-fn next_of(take water: Flood, canvas: Canvas) -> (Cell, Cell?)? { water.next(canvas) }
 
 fn Learner.cell_coded<C: Coder>(
   take self,

@@ -7,7 +7,7 @@ pub fn Model.water_coded<C: Coder>(
   take canvas: Canvas,
   cell: Cell,
   actual: i32,
-  beside: Int,
+  beside: Position,
 ) -> (C, (Model, Canvas, Bool)) {
   is_level = @code_water(edit coder, edit canvas, cell, actual, beside)
   (coder, (self, canvas, is_level))
@@ -20,7 +20,7 @@ pub proof fn water_agrees(
   cell: Cell,
   actual: i32,
   ignored: i32,
-  beside: Int,
+  beside: Position,
 ) {
   require model.water_coded(pair.encoder, canvas, cell, actual, beside) returns _
   require model.water_coded(pair.decoder, canvas, cell, ignored, beside) returns _

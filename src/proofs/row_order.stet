@@ -1,12 +1,15 @@
 part of row_order
 
 pub fn coded<C: Coder>(take coder: C, take canvas: Canvas, survey: Survey) -> (C, Canvas) {
+  proved require canvas.is_fresh()
+
   code(edit coder, edit canvas, survey)
   (coder, canvas)
 }
 
 // Unpacking ends with the canvas that packing did.
 pub proof fn reads_back(pair: Pair, canvas: Canvas, survey: Survey, blank: Survey) {
+  require canvas.is_fresh()
   require coded(pair.encoder, canvas, survey) returns _
   require coded(pair.decoder, canvas, blank) returns _
   claim pair.stays_in_step(coded(pair.encoder, canvas, survey), coded(pair.decoder, canvas, blank))
@@ -22,6 +25,7 @@ proof fn cells_agree(
   row: Size,
   n: Size,
 ) {
+  require canvas.is_fresh()
   require code<Encoder>.given(pair.encoder, canvas, survey).reaches(row, n)
   require code<Decoder>.given(pair.decoder, canvas, blank).reaches(row, n)
   decreases (row, n)
