@@ -70,22 +70,52 @@ fn no_data_of(values: Map<Key, [u8]>) -> i32? {
 
 // Some tools write whole numbers as 41400.0, so a fraction is allowed if it's all zeros.
 pub inline fn parse_cell(word: [u8]) -> i32? {
+  // A number is never rounded or cut down to fit.
+  claim if result is some(cell) {
+    parsed_int(word) == cell or any point, byte in word {
+      byte == '.'
+        and parsed_int(word[..point]) == cell
+        and word[point + 1..].all(digit => digit == '0')
+    }
+  }
+
   if word.to_int() is some(number) { return i32.of(number) }
   (whole, fraction) = word.cut('.')
   if not (try fraction).all(digit => digit == '0') { return none }
   i32.of(try whole.to_int())
 }
 
+pub proof fn cell_reads_back(cell: i32) {
+  claim parse_cell(signed_decimal(cell)) == cell
+
+  int_reads_back(cell, 0)
+}
+
 // Writes cells with a space between them, and each row on a line that ends as the header's does.
 pub type Writer { columns: Length, ends_with_crlf: Bool, column: Size = 0 }
+  claim @column < @columns
 
 pub fn Writer.new(grid: Grid) -> Writer {
   Writer { columns: grid.columns, ends_with_crlf: grid.header.ends_with("\r\n") }
 }
 
+// The text of some cells, of which the first is in this writer's column.
+pub spec fn Writer.text_of(self, cells: [i32]) -> List<u8> {
+  last = cells.last() else return []
+  ends_row = (@column + cells.size) % @columns == 0
+  gap = if not ends_row { " " } else if @ends_with_crlf { "\r\n" } else { "\n" }
+  @text_of(cells[..cells.size - 1]) + signed_decimal(last) + gap
+}
+
 pub fn Writer.write(edit self, cells: [i32]) -> List<u8> {
+  claim result == (old self).text_of(cells)
+  claim @column == (old @column + cells.size) % @columns
+
   var text = List<u8>()
-  for cell in cells {
+  for at, cell in cells {
+    invariant text == (old self).text_of(cells[..at])
+    invariant @column == (old @column + at) % @columns
+
     text.extend_number(cell, 10)
     @column += 1
     if @column < @columns {

@@ -14,6 +14,8 @@ pub fn from_bytes(bytes: [u8]) -> List<i32> {
   bytes.load_le32s(word => i32.wrap(word))
 }
 
+pub proof fn cells_read_back(cells: [i32]) { claim from_bytes(to_bytes(cells)) == cells }
+
 expect to_bytes([1, -2]) == [1, 0, 0, 0, 254, 255, 255, 255]
 
 test "cells are read back from their bytes" (cells: List<i32>) {
