@@ -22,11 +22,11 @@ import crc
 import io
 import ./grid { Grid, Length }
 import ./tile { Frame, Tile, max_side }
-import ./tile_codec { Order }
+import ./tile_codec { Order, decode, encode }
 
 const magic = "TPU1"
 const fixed_header_size = 19
-const tile_header_size = 9
+pub const tile_header_size = 9
 
 // No cell takes as much as 12 bytes, even if each of its bits and symbols is a total surprise.
 const max_stream_size = 12 * max_side * max_side
@@ -66,9 +66,24 @@ pub fn Writer.new(grid: Grid) -> Writer {
   Writer { checksum: header.load_le32(header.size - 4) }
 }
 
+// Whether some bytes are one whole record, with these parts.
+pub spec fn is_record(bytes: [u8], order: Order, checksum: u32, stream: [u8]) -> Bool {
+  stream.size <= max_stream_size
+    and bytes.size == tile_header_size + stream.size
+    and bytes[0] == Int(order)
+    and bytes.load_le32(1) == stream.size
+    and bytes.load_le32(5) == checksum
+    and bytes[tile_header_size..] == stream
+}
+
 // Takes the next tile, and the stream that it was packed into.
 pub fn Writer.record(edit self, tile: Tile, order: Order, stream: [u8]) -> List<u8> {
   require stream.size <= max_stream_size
+
+  // This makes `every_cell_is_restored` cover all that goes in an archive.
+  proved require stream == encode(tile, order)
+  claim @checksum == crc.crc32(old @checksum, tile.bytes())
+  claim is_record(result, order, @checksum, stream)
 
   @checksum = crc.crc32(@checksum, tile.bytes())
   var bytes: List<u8> = [u8(Int(order))]
@@ -80,7 +95,26 @@ pub fn Writer.record(edit self, tile: Tile, order: Order, stream: [u8]) -> List<
 
 pub type Reader { pub readonly grid: Grid, input: io.Reader, checksum: u32 }
 
+// Whether all that's been read agrees with a file that has these contents.
+spec fn reads(input: io.Reader, contents: [u8]) -> Bool {
+  io.holds(input.name, contents) and contents.size <= input.end
+}
+
 fn read_exactly(edit input: io.Reader, size: Size) -> List<u8> {
+  claim input.name == old input.name, input.end == old input.end
+  claim if succeeds {
+    result.size == size and input.position() == (old input).position() + size
+  }
+
+  claim every contents: List<u8> {
+    start = (old input).position()
+    if reads(input, contents) {
+      (if succeeds {
+        size == 0 or (start + size <= contents.size and result == contents[start..start + size])
+      }) and if start + size <= contents.size { never fails Damaged }
+    }
+  }
+
   if input.fill(size) < size { fail Damaged.truncated }
   bytes = copy input.buffered()[..size]
   input.skip(size)
@@ -108,13 +142,41 @@ pub fn open(take input: io.Reader) -> Reader {
 }
 
 pub fn Reader.next_tile(edit self, frame: Frame) -> Tile {
+  spec start = (old @input).position()
+  claim never uses files except [files.read]
+
+  // It returns only a tile that matches the checksum in the file.
+  claim if succeeds {
+    result.frame == frame and @checksum == crc.crc32(old @checksum, result.bytes())
+  }
+
+  claim every contents: List<u8> {
+    if succeeds and reads(@input, contents) {
+      start + tile_header_size <= contents.size and contents.load_le32(start + 5) == @checksum
+    }
+  }
+
+  // A record that's intact is never refused, and gives the tile that it was made from.
+  claim every contents: List<u8> {
+    every order: Order {
+      every end in start + tile_header_size..contents.size + 1 {
+        stream = contents[start + tile_header_size..end]
+        tile = decode(stream, order, frame)
+        checksum = crc.crc32(old @checksum, tile.bytes())
+        if reads(@input, contents) and is_record(contents[start..end], order, checksum, stream) {
+          fails io.Error or (succeeds and result == tile and @input.position() == end)
+        }
+      }
+    }
+  }
+
   damaged = Damaged.bad_tile(@input.position())
   header = read_exactly(edit @input, tile_header_size)
   order = Order.all.get(header[0]) else fail damaged
   size = header.load_le32(1)
   if size > max_stream_size { fail damaged }
 
-  tile = tile_codec.decode(read_exactly(edit @input, size), order, frame)
+  tile = decode(read_exactly(edit @input, size), order, frame)
   @checksum = crc.crc32(@checksum, tile.bytes())
   if header.load_le32(5) != @checksum { fail damaged }
   tile

@@ -72,6 +72,7 @@ fn encode_survey(survey: Survey, frame: Frame, order: Order) -> List<u8> {
 pub fn decode(bytes: [u8], order: Order, frame: Frame) -> Tile {
   claim never panics
   claim terminates
+  claim result.frame == frame
 
   var decoder = Decoder(bytes)
   code(edit decoder, Survey.blank(), frame, order).tile()
