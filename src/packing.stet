@@ -1,13 +1,13 @@
 // Packs and unpacks a whole grid, a band at a time and a tile at a time.
 import io
 import tasks
-import ./archive
+import ./archive { tile_header_size }
 import ./band { Band }
 import ./grid { Grid, side_at }
 import ./grid_file
-import ./savings { Savings }
+import ./savings { Savings, Totals }
 import ./tile { Frame, max_side }
-import ./tile_codec
+import ./tile_codec { encode }
 
 pub data Interrupted {}
 
@@ -20,24 +20,60 @@ fn each_tile<E>(grid: Grid, top: Int, handle: fn(Int, Frame) fails E) {
 }
 
 pub fn pack(edit source: grid_file.Reader, add: fn([u8]) fails io.Error) -> Savings {
+  // Each tile is written in flood order exactly when that's smaller.
+  claim before archive.Writer.record(tile: cells, order: chosen) {
+    (chosen == :flood) == (encode(cells, :flood).size < encode(cells, :rows).size)
+  }
+
   grid = source.grid
   header = archive.header_of(grid)
   add(header)
+  var written: ProofOnly<Totals> =
+    proof_only(Totals { size: header.size, size_by_rows: header.size })
 
   var band = Band(grid.columns), writer = archive.Writer(grid), savings = Savings(grid, header.size)
   for top in 0..grid.rows by max_side {
+    invariant savings.matches(written), written.size <= written.size_by_rows
+
     band.fill(side_at(top, grid.rows), count => source.next_cells(count))
     each_tile(grid, top, (left, frame) => {
+      invariant savings.matches(written), written.size <= written.size_by_rows
+
       tile = band.tile_at(left, frame)
       packed = tile_codec.pack(tile)
       record = writer.record(tile, packed.order, packed.stream)
       add(record)
+      written = with_record(written, record, packed.size_by_rows)
       savings.count(tile, packed, record.size)
     })
   }
 
   source.finish()
+  savings_are_real(savings, proof_only(written))
   savings
+}
+
+fn with_record(
+  _totals: ProofOnly<Totals>,
+  _record: [u8],
+  _size_by_rows: Size,
+) -> ProofOnly<Totals> {
+  proof_only(
+    Totals {
+      tiles: _totals.tiles + 1,
+      flooded_tiles: _totals.flooded_tiles + Int(_record.first() == 1),
+      size: _totals.size + _record.size,
+      size_by_rows: _totals.size_by_rows + tile_header_size + _size_by_rows,
+    }
+  )
+}
+
+// This does nothing, but its caller has to prove these.
+fn savings_are_real(_savings: Savings, _written: ProofOnly<Totals>) {
+  proved require _savings.matches(_written)
+
+  // An archive is never larger than it would be with every tile in row order.
+  proved require _written.size <= _written.size_by_rows
 }
 
 pub fn unpack(edit source: archive.Reader, add: fn([u8]) fails io.Error) {

@@ -12,6 +12,16 @@ pub type Savings {
   saved: Int = 0,
 }
 
+// What an archive holds, worked out from the bytes that were written to it.
+pub spec data Totals { tiles: Int = 0, flooded_tiles: Int = 0, size: Int, size_by_rows: Int }
+
+pub spec fn Savings.matches(self, totals: Totals) -> Bool {
+  @tiles == totals.tiles
+    and @flooded_tiles == totals.flooded_tiles
+    and @size == totals.size
+    and @saved == totals.size_by_rows - totals.size
+}
+
 pub fn Savings.new(grid: Grid, header_size: Size) -> Savings { Savings { grid, size: header_size } }
 
 pub fn Savings.count(edit self, tile: Tile, packed: Packed, record_size: Size) {
