@@ -97,18 +97,12 @@ pub fn Canvas.tile(self) -> Tile {
 
   var tile = Tile.blank(@frame)
   for row in 0..@frame.rows {
-    invariant tile.frame == @frame
+    // The rows above are filled in.
     invariant every at in 0..row * @frame.columns {
       tile.cells[at] == @value_at(cell_of(@frame, at))
     }
 
     for column in 0..@frame.columns {
-      invariant tile.frame == @frame
-      invariant every at in 0..row * @frame.columns + column {
-        tile.cells[at] == @value_at(cell_of(@frame, at))
-      }
-
-      proof cell_of_index(@frame, column, row)
       cell = cell_at(column, row)
       tile.cells[row * @frame.columns + column] = if @frame.no_data is some(hole)
           and not @surveyed[cell] {

@@ -148,13 +148,7 @@ simd fn surveyed_rings(surveyed: Mask) -> Rings {
   claim rings_match(result, surveyed)
 
   var rings = Box.of([u8(0); area])
-  for cell in cell_at(0, 0)..cells_end {
-    invariant every done: Cell {
-      if done < cell { ring_matches(rings[done], surveyed, done) }
-    }
-
-    rings[cell] = surveyed_ring(surveyed, cell)
-  }
+  for cell in cell_at(0, 0)..cells_end { rings[cell] = surveyed_ring(surveyed, cell) }
 
   rings
 }
@@ -183,8 +177,6 @@ fn next_waiting(canvas: Canvas, start: Cell) -> Cell? {
 
   last = cell_at(canvas.frame.columns - 1, canvas.frame.rows - 1)
   for cell in start..last + 1 {
-    invariant if is_done_before(canvas, start) { is_done_before(canvas, cell) }
-
     if canvas.is_waiting(cell) { return cell }
   }
 

@@ -48,7 +48,6 @@ inline fn code_from<C: Coder>(edit coder: C, edit canvas: Canvas, survey: Survey
 
   var water = Flood(canvas, first)
   while water.next(canvas) is some((cell, from)) {
-    invariant goes_on_from(coder, old coder)
     invariant water.suits(canvas)
     invariant if coder.is_writing() {
       every known: Cell {
@@ -58,11 +57,9 @@ inline fn code_from<C: Coder>(edit coder: C, edit canvas: Canvas, survey: Survey
 
     decreases canvas.waiting_before(area)
 
-    prove canvas.mean_miss_around(cell) < 1 << 20
     spec before = canvas
     learner.code_cell(edit coder, edit canvas, cell, survey.heights[cell], from)
     proof one_less_waits(before, canvas, cell, area)
-    prove water.has_room()
     water.reach(canvas, cell)
   }
 }

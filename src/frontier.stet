@@ -95,7 +95,6 @@ pub inline fn Frontier.take_lowest(edit self) -> Cell? {
 
   if @occupied.is_empty() or (@outliers.peek() is some(lowest) and lowest < 0) {
     arrival = Arrival.wrap(try @outliers.pop((a, b) => a < b))
-    prove is_next(@visits, arrival)
     proof outlier_leaves(@visits, @spring_height, (old @outliers).items(), @outliers.items())
     @visits = proof_only(after_leaving(@visits, arrival))
     return Cell(@entries[arrival].cell)

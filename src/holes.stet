@@ -40,7 +40,7 @@ pub fn code<C: Coder>(edit coder: C, survey: Survey, frame: Frame) -> Mask {
 
   var holes = Holes()
   for row in 0..frame.rows {
-    invariant stays_inside(holes.mask, frame)
+    // When packing, the rows above have been copied from the survey.
     invariant if coder.is_writing() {
       is_copied(holes.mask, survey, frame, cell_at(0, 0) + row * stride)
     }
@@ -73,7 +73,6 @@ inline fn Holes.code_row<C: Coder>(
   }
 
   for cell in first..first + columns {
-    invariant if stays_inside(old @mask, frame) { stays_inside(@mask, frame) }
     invariant if coder.is_writing() and is_copied(old @mask, survey, frame, first) {
       is_copied(@mask, survey, frame, cell)
     }

@@ -37,12 +37,16 @@ pub fn pack(edit source: grid_file.Reader, add: fn([u8]) fails io.Error) -> Savi
 
     band.fill(side_at(top, grid.rows), count => source.next_cells(count))
     each_tile(grid, top, (left, frame) => {
+      // The counts that will be reported are those of the bytes that have been written.
       invariant savings.matches(written), written.size <= written.size_by_rows
 
       tile = band.tile_at(left, frame)
       packed = tile_codec.pack(tile)
       record = writer.record(tile, packed.order, packed.stream)
       add(record)
+
+      // The record holds what was packed.
+      prove record.size == tile_header_size + packed.stream.size, record[0] == Int(packed.order)
       written = with_record(written, record, packed.size_by_rows)
       savings.count(tile, packed, record.size)
     })
@@ -53,6 +57,7 @@ pub fn pack(edit source: grid_file.Reader, add: fn([u8]) fails io.Error) -> Savi
   savings
 }
 
+// Adds a record to the totals, given the size of its tile's stream in row order.
 fn with_record(
   _totals: ProofOnly<Totals>,
   _record: [u8],

@@ -99,8 +99,6 @@ fn carry(edit bytes: [u8]) {
 
   var at = bytes.size - 1
   while bytes[at] == 255 {
-    invariant 0 <= at < bytes.size
-    invariant every k in 0..at + 1 { bytes[k] == (old bytes)[k] }
     invariant every k in at + 1..bytes.size { (old bytes)[k] == 255 and bytes[k] == 0 }
 
     bytes[at] = 0
@@ -119,13 +117,12 @@ pub fn Encoder.finish(take self) -> List<u8> {
   spec ended = self
   prove @low == 0
   while @output.last() == 0 {
-    invariant @output.size <= ended.output.size
+    // To a reader, the stream is the same without its last zeros.
     invariant every at in 0..ended.output.size { byte_at(@output, at) == ended.output[at] }
 
     @output.pop()
   }
 
-  proof same_bytes_lead_alike(@output, ended.output, ended.output.size)
   prove ended.reading(@output).fits()
   @output
 }
@@ -251,12 +248,6 @@ pub Decoder is Coder {
 
     step = @range >> symbol_precision
     value = odds.symbol_at(i16(@slot(symbol_precision)))
-    prove every written: Symbol {
-      if @place().after_symbol(odds, written).fits() {
-        odds.start(written) <= @slot(symbol_precision) < odds.start(written) + odds.width(written)
-      }
-    }
-
     @narrow(step * odds.start(value), step * odds.width(value))
     odds.learn(value)
     value

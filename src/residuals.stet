@@ -87,7 +87,6 @@ pub inline fn Residuals.code<C: Coder>(
   } by {
     whole = to_code(written, guess)
     prove high == whole >> shift
-    prove low == whole % (1 << shift)
     halves_rejoin(whole, shift, high, low)
   }
 

@@ -2,7 +2,7 @@
 //
 // Unpacking has only a blank one. So what's here may be handed to a Coder, which ignores it when
 // unpacking, but it mustn't steer anything.
-import ./canvas { Canvas, Cell, Mask, area, cell_at, cell_of, cell_of_index, empty_mask, stride }
+import ./canvas { Canvas, Cell, Mask, area, cell_at, cell_of, empty_mask, stride }
 import ./tile { Tile }
 
 pub type Survey { pub readonly heights: Box<[i32; area]>, pub readonly surveyed: Mask }
@@ -30,9 +30,6 @@ pub fn Survey.of(tile: Tile) -> Survey {
 
     first = cell_at(0, row)
     for column, value in tile.row(row) {
-      invariant survey.holds(tile, row * tile.frame.columns + column, first + column)
-
-      proof cell_of_index(tile.frame, column, row)
       survey.heights[first + column] = value
       survey.surveyed[first + column] = tile.frame.no_data != value
     }

@@ -85,7 +85,4 @@ pub proof fn every_cell_is_restored(tile: Tile, order: Order) {
   stream = encode(tile, order)
   pair = Pair { encoder: Encoder(), decoder: Decoder(stream), stream }
   reads_back(pair, Survey.of(tile), Survey.blank(), tile.frame, order)
-
-  canvas = coded(pair.encoder, Survey.of(tile), tile.frame, order).1
-  prove every at, value in tile.cells { canvas.value_at(cell_of(tile.frame, at)) == value }
 }

@@ -9,11 +9,6 @@ pub spec fn cell_of(frame: Frame, index: Int) -> Int {
   (index / frame.columns + margin) * stride + index % frame.columns + margin
 }
 
-pub proof fn cell_of_index(frame: Frame, column: Size, row: Size) {
-  require column < frame.columns, row < frame.rows
-  claim cell_of(frame, row * frame.columns + column) == cell_at(column, row)
-}
-
 pub spec fn is_cell(at: Int) -> Bool {
   margin * stride + margin <= at < area - margin * stride - margin
 }
@@ -74,7 +69,6 @@ proof fn mean_fits(word: u32) {
   claim (word >> neighbor_count) * shares[word & 4095] <= Miss.max_value() * 65536
 
   prove every known in 0..4096 { shares[known] * say_of(u32(known)) <= 65536 }
-  prove say_of(word & 4095) == say_of(word)
 }
 
 // A cell's neighbors have all been told of it once, or none has.

@@ -77,12 +77,6 @@ proof fn reaching_suits(was: Flood, flood: Flood, before: Canvas, canvas: Canvas
     if is_on_shore(canvas, other) { other == cell or is_on_shore(before, other) }
   }
 
-  prove every other: Cell {
-    if is_queued(was.frontier.visits, other) { is_queued(flood.frontier.visits, other) }
-  }
-
-  prove if is_on_shore(canvas, cell) { is_queued(flood.frontier.visits, cell) }
-
   if was.sides_left != 0 {
     side = was.sides_left.trailing_zeros()
     prove every k in 0..ring_size {
@@ -105,8 +99,6 @@ proof fn frontier_has_room(flood: Flood, canvas: Canvas, cell: Cell) {
   claim flood.has_room()
 
   visits = flood.frontier.visits + [Visit { height: 0, cell, is_waiting: true }]
-  prove visits.all_distinct(visit => visit.cell)
-  prove every visit in visits { is_inside(canvas.frame, visit.cell) }
   pigeonhole_in_range(visits, visit => number_of(visit.cell), 0, 1 << 16)
 }
 

@@ -71,11 +71,4 @@ proof fn outlier_leaves(visits: [Visit], spring_height: Int, before: [Int], afte
   }
 
   prove every number in before { number == before[0] or after.has(number) }
-  prove every other in 0..visits.size {
-    if outlier_rank(after_leaving(visits, at), spring_height, other) is some(number) {
-      outlier_rank(visits, spring_height, other) == number
-        and number != before[0]
-        and before.has(number)
-    }
-  }
 }

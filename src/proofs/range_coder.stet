@@ -13,8 +13,6 @@ proof fn same_bytes_lead_alike(a: [u8], b: [u8], count: Int) {
 proof fn leading_takes_a_word(bytes: [u8], count: Int) {
   require count >= 0
   claim leading(bytes, count + 4) == leading(bytes, count) * (1 << 32) + word_at(bytes, count)
-
-  unfold leading(bytes, count + 4) 4
 }
 
 // The byte at `at` has gone up by one, and the 255s after it have become zeros.
@@ -26,9 +24,5 @@ proof fn carrying_adds_one(before: [u8], after: [u8], at: Int, count: Int) {
   decreases count
   claim leading(after, count) == leading(before, count) + 1
 
-  if count > at + 1 {
-    carrying_adds_one(before, after, at, count - 1)
-  } else {
-    same_bytes_lead_alike(before, after, at)
-  }
+  if count > at + 1 { carrying_adds_one(before, after, at, count - 1) }
 }
