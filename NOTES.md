@@ -20,5 +20,5 @@
 - A text grid's header is restored byte for byte, and has to be under 64 KiB. Its cells come back as plain whole numbers with one space between them, a row to a line, and with the header's line ending.
 - The flood spreads to all eight touching cells. Of equal cells, it spreads first from the one that it reached first. It doesn't cross holes, and starts again at the first cell in row order that they cut off.
 - If both orders come to the same size, the tile uses row order.
-- An output replaces an existing file, but only once it's complete, and never the input. A pipe gets output as it's made, so there a failure shows only in the message and the exit code.
+- An output replaces an existing file, but only once it's complete, and never the input, even one that comes by `< FILE`. A pipe gets output as it's made, so there a failure shows only in the message and the exit code.
 - A damaged archive is refused whole. Its good tiles aren't salvaged.

@@ -30,7 +30,7 @@ A grid is an ESRI ASCII grid, or raw little-endian signed 32-bit numbers, for wh
 
 Only one tile is in memory. The 256 rows that it belongs to wait in a scratch file in `$TMPDIR`, which takes 1 KB for each column. If your /tmp is held in memory, point `TMPDIR` at a disk.
 
-On one core, a grid of 1,001,472 x 512 cells took 57 s to pack and 49 s to unpack, in under 6 MB of memory.
+On one core, a grid of 1,001,472 x 512 cells took 57 s to pack and 49 s to unpack. A run takes under 9 MB of memory, even for noise.
 
 ## How it works
 
@@ -43,24 +43,32 @@ On one core, a grid of 1,001,472 x 512 cells took 57 s to pack and 49 s to unpac
 | The error is range-coded, at a scale set by the errors around it | residuals.stet, range_coder.stet |
 | The smaller order goes in the archive, with a checksum of its cells | tile_codec.stet, archive.stet |
 
-Packing and unpacking run the same code, with an encoder or a decoder passed in.
+Packing and unpacking run the same code, with an encoder or a decoder passed in. Both predict from a canvas that holds only the heights coded so far (canvas.stet). The rest wait apart from it (survey.stet).
 
 Row order differs in its order and in its predictor, which is the usual left + above - above left. On made-up terrain, flood order saved from 0 to 9%. Most of that comes from the wider predictor and not from the order itself (see NOTES.md). No real survey has been tried.
 
 ## How sure it is
 
 **Proved**
-- Of a tile's two streams, the flood one is chosen exactly when it's strictly smaller, so the chosen one is never larger than row order's. Writing that choice to the archive, and adding up the report, are only tested.
-- Any height can be recovered from its guess and the number that stands for their difference, even where the difference overflows.
-- However the odds adapt, each of the range coder's 16 symbols keeps a share of the range, and looking up a slot finds the symbol that owns it.
 
-**Checked on every unpack**
-- A tile's cells have to match a CRC-32 of the original cells before they're written. The checksums are chained, so a tile that's missing or out of place is caught too.
+The claims stand beside the code that's named here, and the longer lemmas are in src/proofs/. None of them covers running out of memory.
+
+- **Any tile unpacks to exactly the heights and holes that were packed,** in either order (`every_cell_is_restored`). That takes in the range coder, residuals of every size, water and the mask of holes. It's why `pack` doesn't spend time decoding what it wrote. The proof stops at the tile: cutting a grid into tiles and joining them again is only tested.
+- **Unpacking visits cells in the order that packing did,** ties included. After each cell, the two have the same heights, odds and queues, so packing is never steered by a height that unpacking lacks (`cells_agree`).
+- **The flood codes each surveyed cell once, and no hole** (flood_order.stet). Each time it turns to a new cell to spread from, that's a lowest one of the known cells that touch an unknown one (`Flood.next`). Its queues give out the lowest cell, and the oldest of equals (`Frontier.take_lowest`).
+- **Packing or unpacking a tile always ends, and never crashes,** whatever the heights or the damage to its stream (`encode`, `decode`).
+- **A tile's record reads back.** An intact one is never called damaged, and gives its tile. No tile is returned unless it matches the checksum in the file (`Writer.record`, `Reader.next_tile`). This supposes that the file doesn't change while it's read.
+- **Each tile of an archive is in flood order exactly when that's strictly smaller,** so an archive is never larger than row order's. The report's counts of tiles and bytes are those of the header and the records that were made (`packing.pack`). Saving those bytes, printing the report and its count of holes are only tested.
+- **A height reads back from the number that's written for it,** as text or as raw bytes, and a number in text is never rounded or cut down to fit (ascii_grid.stet, raw_grid.stet). Splitting a file into its numbers is only tested.
+
+**Checked on every run**
+- A tile's cells have to match a CRC-32 of the original cells before they're written. The checksums are chained, so a tile that's missing or out of place is caught too. Random damage has about one chance in four billion of passing.
+- A tile's stream is no longer than a reader will accept, which is 768 KB. None should ever be, and `pack` would stop sooner than write one.
 
 **Only tested**
-- That every height and hole is restored: on generated tiles in both orders, and on whole files through the built program.
-- That the flood expands from the lowest cell, and breaks ties alike when packing and unpacking. It's compared with a plain version, with the unvisited heights both present and hidden.
+- That whole files are restored: their headers, the archive's header, and the tiles' way through the scratch file.
+- The flood's exact order: that it starts at the lowest cell, which cells count as touching, and the order in which they join the queues. It's compared with a plain flood on generated tiles of up to 48 x 48, and on four full ones.
+- That archives from the first release still unpack. Three are kept in test/kept/, and mustn't ever be packed again. The proofs only show that today's packing and unpacking agree with each other.
+- That memory doesn't grow with a grid's width or height, for all three commands (test/memory.sh, which needs GNU time).
 - That an archive with a flipped bit, or cut short, never gives wrong heights or a crash.
-- That a failure, a signal or a power cut leaves the old output or the whole new one.
-
-Memory was measured by hand.
+- That a failure, a signal or a power cut leaves the old output or the whole new one, and that an output never replaces its input.
