@@ -22,3 +22,9 @@ code=0
 "$PROGRAM" unpack - again.tpu < again.tpu || code=$?
 test "$code" = 2
 cmp again.tpu noise.tpu
+
+# A grid with more rows than were given is refused, and what went down the pipe isn't an archive.
+"$PROGRAM" pack noise.raw - --columns 600 --rows 200 | cat > short.tpu
+code=0
+"$PROGRAM" check short.tpu || code=$?
+test "$code" = 1
