@@ -20,5 +20,6 @@
 - A text grid's header is restored byte for byte, and has to be under 64 KiB. Its cells come back as plain whole numbers with one space between them, a row to a line, and with the header's line ending.
 - The flood spreads to all eight touching cells. Of equal cells, it spreads first from the one that it reached first. It doesn't cross holes, and starts again at the first cell in row order that they cut off.
 - If both orders come to the same size, the tile uses row order.
-- An output replaces an existing file, but only once it's complete, and never the input, even one that comes by `< FILE`. A pipe gets output as it's made, so there a failure shows only in the message and the exit code.
+- An output replaces an existing file, but only once it's complete, and never the input, even one that comes by `< FILE`.
+- A pipe gets output as it's made. If `pack` refuses a grid, what it has sent is an archive that's cut short, which `check` and `unpack` refuse. If `unpack` fails, the rows that it has sent are right, but may not be all of them.
 - A damaged archive is refused whole. Its good tiles aren't salvaged.

@@ -38,11 +38,14 @@ pub fn open_text(take input: io.Reader) -> Reader {
   Reader { grid, input }
 }
 
+// The last cell is only returned if the file ends there. So a grid that's refused never gets as far
+// as a whole archive, even in a pipe.
 pub fn Reader.next_cells(edit self, count: Size) -> List<i32> {
   claim if succeeds { result.size == count }
 
   cells = if @grid.is_text() { @next_text_cells(count) } else { @next_raw_cells(count) }
   @cells_read += count
+  if @cells_read == @grid.cell_count() { @expect_end() }
   cells
 }
 
@@ -83,7 +86,7 @@ fn Reader.bad_cell(self, ahead: Size) -> BadGrid {
   :bad_cell(position % @grid.columns + 1, position / @grid.columns + 1)
 }
 
-pub fn Reader.finish(edit self) {
+fn Reader.expect_end(edit self) {
   while @input.fill(1) > 0 {
     blanks = if @grid.is_text() { @input.buffered().skip(0, spaces) } else { 0 }
     if blanks == 0 { fail BadGrid.too_many_cells(@grid.columns, @grid.rows) }

@@ -5,9 +5,7 @@ with Fs, Disk, FileInfo, FileControl = FakeDisk.new()
 fn read_text(text: Str) -> List<i32> {
   Fs.files["grid"] = copy text.bytes
   var reader = open_text(io.reader("grid"))
-  cells = reader.next_cells(1) + reader.next_cells(reader.grid.cell_count() - 1)
-  reader.finish()
-  cells
+  reader.next_cells(1) + reader.next_cells(reader.grid.cell_count() - 1)
 }
 
 const two_by_two = "ncols 2\nnrows 2\n"

@@ -52,7 +52,6 @@ pub fn pack(edit source: grid_file.Reader, add: fn([u8]) fails io.Error) -> Savi
     })
   }
 
-  source.finish()
   savings_are_real(savings, proof_only(written))
   savings
 }
