@@ -1,5 +1,7 @@
 // These tests run the real main on a simulated machine.
 import crc
+import sim
+import tasks
 import server/scenarios {
   CommandResult, check_all_or_nothing, read_file_bytes, run_command, write_file,
 }
@@ -165,6 +167,62 @@ test "whatever fails, an output is the old file or the whole new one" with scena
     expect run_command("pack small.raw packed --columns 4 --rows 5").exit_code == 0
     write_file("out", "old")
     check_all_or_nothing(command)
+  })
+}
+
+fn output_for(command: Str, input: [u8]) -> List<u8> {
+  write_file("in", input)
+  expect run_command("{command} in out").exit_code == 0
+  read_file_bytes("out") else panic("it was just written")
+}
+
+// Writes over a command's input just before each of its file operations in turn.
+fn expect_no_mixture(command: Str, before: [u8], after: [u8]) {
+  whole_outputs = [output_for(command, before), output_for(command, after)]
+  var operation = 1, refusals = 0
+  loop {
+    write_file("in", before)
+    write_file("out", "old")
+    _ = tasks.sleep(1s)  // so that the file's time changes
+    (result, change) = sim.pause_at_file_operation(
+      operation,
+      1m,
+      () => run_command("{command} in out"),
+      _ => write_file("in", after),
+    )
+
+    output = read_file_bytes("out") else panic("it's never removed")
+    if result.exit_code == 0 {
+      expect whole_outputs.has(output)
+    } else {
+      expect result.exit_code is 1 | 2 and output == "old".bytes
+      refusals += 1
+    }
+
+    if change is none { break }
+    operation += 1
+  }
+
+  expect 0 < refusals < operation
+}
+
+// Its two cells are too far apart to be read in one go.
+fn long_text(height: Int) -> List<u8> {
+  concat(["ncols 1\nnrows 2\n{height}", " ".repeat(300_000), "{height}\n"])
+}
+
+test "whenever a grid changes, its archive is of the old one or the new one" with scenarios {
+  // The file keeps its size, shrinks or grows.
+  height = each(200, 2, 20_000)
+  with_tool(() => expect_no_mixture("pack", long_text(100), long_text(height)))
+}
+
+test "whenever an archive changes, it unpacks to the old grid or the new one" with scenarios {
+  pack_noise = "pack --columns 512 --rows 4"
+  noise = List.filled_by(2 * 8192, at => u8.wrap(crc.crc32(0, "{at}")))
+  with_tool(() => {
+    (before, after) = (output_for(pack_noise, noise[..8192]), output_for(pack_noise, noise[8192..]))
+    expect_no_mixture("unpack", before, after)
   })
 }
 
