@@ -6,6 +6,7 @@ import ./archive
 import ./ascii_grid
 import ./grid { Grid, Length }
 import ./grid_file
+import ./input { Input }
 import ./packing
 
 // Packs grids of heights in whole millimeters, without loss. A file can be -, for a pipe.
@@ -27,20 +28,11 @@ Command is cli.Cli
 
 type SameFile {}
 
-// Opens the input, unless the output would replace it. After `< FILE` it also returns that file,
-// which has to stay open for as long as the reader is used.
-fn open_input(input: cli.FileOrDash, output: cli.FileOrDash) -> (io.Reader, io.File?) {
-  if input.path() is some(from) {
-    if output.path() is some(to) and io.is_same_file(from, to) { fail SameFile {} }
-    return (io.reader(from), none)
-  }
-
-  file = io.open_stdin() else return (io.stdin(), none)
-  if output.path() is some(to) and io.stat(to) is some(stat) and stat.is_same_file(file.stat()) {
-    fail SameFile {}
-  }
-
-  (file.reader(), file)
+// Opens the input, unless the output would replace it.
+fn open_input(from: cli.FileOrDash, to: cli.FileOrDash) -> Input {
+  input = Input.open(from.path())
+  if to.path() is some(output) and input.is_at(output) { fail SameFile {} }
+  input
 }
 
 fn open_grid(take input: io.Reader, options: RawOptions) -> grid_file.Reader {
@@ -50,20 +42,28 @@ fn open_grid(take input: io.Reader, options: RawOptions) -> grid_file.Reader {
   grid_file.open_raw(input, Grid { columns, rows, no_data: options.no_data })
 }
 
-fn pack(input: cli.FileOrDash, output: cli.FileOrDash, options: RawOptions) {
-  (reader, _redirected) = open_input(input, output)
-  var source = open_grid(reader, options)
+fn pack(from: cli.FileOrDash, to: cli.FileOrDash, options: RawOptions) {
+  input = open_input(from, to)
+  var source = open_grid(input.reader(), options)
   var report = ""
-  io.save_or_print(output.path(), add => { report = packing.pack(edit source, add).report() })
+  io.save_or_print(to.path(), add => {
+    savings = packing.pack(edit source, bytes => {
+      // A grid has no checksum, so nothing else would notice if it became a mixture of two.
+      input.expect_unchanged()
+      add(bytes)
+    })
+
+    report = savings.report()
+  })
 
   // This goes to standard error, since the archive may be on standard output.
   io.print_error(report)
 }
 
-fn unpack(input: cli.FileOrDash, output: cli.FileOrDash) {
-  (reader, _redirected) = open_input(input, output)
-  var source = archive.open(reader)
-  io.save_or_print(output.path(), add => packing.unpack(edit source, add))
+fn unpack(from: cli.FileOrDash, to: cli.FileOrDash) {
+  input = open_input(from, to)
+  var source = archive.open(input.reader())
+  io.save_or_print(to.path(), add => packing.unpack(edit source, add))
 }
 
 fn check(input: cli.FileOrDash) {

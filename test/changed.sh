@@ -6,13 +6,14 @@ head -c $((256 * 2048 * 4)) /dev/urandom > last_year.raw
 head -c $((256 * 2048 * 4)) /dev/urandom > this_year.raw
 
 pack_by_name() { "$PROGRAM" pack grid.raw - --columns 256 --rows 2048; }
+pack_redirected() { "$PROGRAM" pack - - --columns 256 --rows 2048 < grid.raw; }
 
 # The archive doesn't fit in a pipe, so the program is held up partway while the grid is replaced.
 expect_refusal() {
   cp last_year.raw grid.raw
   touch -t 200001010000 grid.raw
   { code=0; "$1" || code=$?; echo "$code" > code; } |
-    { dd bs=1 count=1 2> /dev/null; cp this_year.raw grid.raw; cat; } > grid.tpu
+    { dd bs=1 count=1 2> /dev/null; cat this_year.raw 1<> grid.raw; cat; } > grid.tpu
 
   test "$(cat code)" = 2
   code=0
@@ -21,3 +22,4 @@ expect_refusal() {
 }
 
 expect_refusal pack_by_name
+expect_refusal pack_redirected
