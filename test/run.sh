@@ -28,3 +28,9 @@ cmp again.tpu noise.tpu
 code=0
 "$PROGRAM" check short.tpu || code=$?
 test "$code" = 1
+
+# Nor is the input written to through standard output.
+code=0
+"$PROGRAM" unpack again.tpu - 1<> again.tpu || code=$?
+cmp again.tpu noise.tpu
+test "$code" = 2
