@@ -1,0 +1,70 @@
+#!/bin/sh
+# However a shell leads a command to its input and its output, it's refused just when they're the
+# same file, and the input is never changed.
+set -eu
+
+printf 'ncols 2\nnrows 1\n1 2\n' > grid
+"$PROGRAM" pack grid archive 2> /dev/null
+ln -s in in.symbolic
+ln -s other other.symbolic
+
+ways_in='in
+in.symbolic
+in.hard
+- < in
+- <> in
+- <&4
+/dev/stdin < in
+/dev/fd/3 3< in'
+
+# FILE is where the output goes.
+ways_to_print='>> FILE
+1<> FILE'
+ways_out="FILE
+./FILE.symbolic
+FILE.hard
+- >> FILE
+- 1<> FILE
+/dev/stdout >> FILE
+/dev/fd/5 5>> FILE"
+
+# Takes the input's contents, the arguments, and the exit code that's expected.
+try() {
+  : > other
+
+  # Descriptor 4 is the input after a script has read a line of it.
+  case $2 in
+    *'<&4'*) { echo title; cat "$1"; } > before ;;
+    *) cat "$1" > before ;;
+  esac
+  cat before > in
+  ln -f in in.hard
+  ln -f other other.hard
+  exec 4< in
+  read -r _ <&4 || true
+
+  code=0
+  eval "\"\$PROGRAM\" $2" 2> errors || code=$?
+  if [ "$code" != "$3" ] || ! cmp -s in before; then
+    echo "uphill $2: exit code $code, and $(cmp in before 2>&1 && echo the input is unchanged)"
+  fi
+}
+
+# Takes a command, its input's contents, and the ways to give its output.
+try_all() {
+  echo "$ways_in" | while read -r way_in; do
+    echo "$3" | while read -r way_out; do
+      try "$2" "$1 $way_in $(echo "$way_out" | sed s/FILE/in/)" 2
+      try "$2" "$1 $way_in $(echo "$way_out" | sed s/FILE/other/)" 0
+    done
+  done
+}
+
+{
+  try_all pack grid "$ways_out"
+  try_all unpack archive "$ways_out"
+  try_all check archive "$ways_to_print"
+} > failures
+
+cat failures
+test ! -s failures
