@@ -20,7 +20,7 @@
 - A text grid's header is restored byte for byte, and has to be under 64 KiB. Its cells come back as plain whole numbers with one space between them, a row to a line, and with the header's line ending.
 - The flood spreads to all eight touching cells. Of equal cells, it spreads first from the one that it reached first. It doesn't cross holes, and starts again at the first cell in row order that they cut off.
 - If both orders come to the same size, the tile uses row order.
-- An output replaces an existing file, but only once it's complete, and never the input, even one that comes by `< FILE`.
+- An output replaces an existing file, but only once it's complete, and never the input, even if either comes by a link or a redirection. Two slips are out of its sight: `> FILE` empties the file before the command starts, and after `cat FILE |` it can't tell where the input came from.
 - A grid that's written to while it's being packed is refused, with exit code 2. That's judged by its size and time, so it misses a change that keeps both. One that's renamed or deleted meanwhile is packed as it was.
 - A pipe gets output as it's made. If `pack` refuses a grid, what it has sent is an archive that's cut short, which `check` and `unpack` refuse. If `unpack` fails, the rows that it has sent are right, but may not be all of them.
 - A damaged archive is refused whole. Its good tiles aren't salvaged.

@@ -2,6 +2,7 @@
 import io
 
 pub type Input {
+  path: Path,
   file: io.File?,  // none if standard input can only be read in order
   opened_as: io.Stat?,
 }
@@ -9,18 +10,28 @@ pub type Input {
 // No path means standard input.
 pub fn Input.open(path: Path?) -> Input {
   file: io.File? = if path is some(name) { io.open(name) } else { io.open_stdin() }
-  Input { opened_as: file?.stat(), file }
+  var input = Input { path: path else "/dev/stdin", file, opened_as: none }
+  input.opened_as = input.stat()
+  input
 }
+
+// Standard input may be a file even though it can't be opened as one, as when it's partly read.
+fn Input.stat(self) -> io.Stat? { @file?.stat() else io.stat("/dev/stdin") }
 
 // Call this only once. The reader works for as long as the Input is kept.
 pub fn Input.reader(self) -> io.Reader { @file?.reader() else io.stdin() }
 
-pub fn Input.is_at(self, path: Path) -> Bool {
-  @opened_as is some(input) and io.stat(path) is some(other) and input.is_same_file(other)
+// Whether this is the very file at `output`, or on standard output if that's none. A terminal or a
+// socket can be both, since what's written to one doesn't touch what's read from it.
+pub fn Input.is_harmed_by(self, output: Path?) -> Bool {
+  input = @opened_as else return false
+  if input.kind is :char_device | :socket { return false }
+  io.stat(output else "/dev/stdout") is some(other) and input.is_same_file(other)
 }
 
 // Fails if this is a regular file, and its size or time has changed since it was opened.
 pub fn Input.expect_unchanged(self) {
-  (some(file), some(first)) = (@file, @opened_as) else return
-  if first.kind is :file and file.stat() != first { fail file.error(:changed) }
+  if @opened_as is some(first) and first.kind is :file and @stat() != first {
+    fail io.error(@path, :changed)
+  }
 }

@@ -28,10 +28,10 @@ Command is cli.Cli
 
 type SameFile {}
 
-// Opens the input, unless the output would replace it.
-fn open_input(from: cli.FileOrDash, to: cli.FileOrDash) -> Input {
+// Opens the input, unless the output would replace it. No path means standard output.
+fn open_input(from: cli.FileOrDash, output: Path?) -> Input {
   input = Input.open(from.path())
-  if to.path() is some(output) and input.is_at(output) { fail SameFile {} }
+  if input.is_harmed_by(output) { fail SameFile {} }
   input
 }
 
@@ -43,7 +43,7 @@ fn open_grid(take input: io.Reader, options: RawOptions) -> grid_file.Reader {
 }
 
 fn pack(from: cli.FileOrDash, to: cli.FileOrDash, options: RawOptions) {
-  input = open_input(from, to)
+  input = open_input(from, to.path())
   var source = open_grid(input.reader(), options)
   var report = ""
   io.save_or_print(to.path(), add => {
@@ -61,13 +61,14 @@ fn pack(from: cli.FileOrDash, to: cli.FileOrDash, options: RawOptions) {
 }
 
 fn unpack(from: cli.FileOrDash, to: cli.FileOrDash) {
-  input = open_input(from, to)
+  input = open_input(from, to.path())
   var source = archive.open(input.reader())
   io.save_or_print(to.path(), add => packing.unpack(edit source, add))
 }
 
-fn check(input: cli.FileOrDash) {
-  var source = archive.open(io.reader_or_stdin(input.path()))
+fn check(from: cli.FileOrDash) {
+  input = open_input(from, none)
+  var source = archive.open(input.reader())
   packing.check(edit source)
   Console.print("ok: {source.grid.columns} x {source.grid.rows} cells")
 }

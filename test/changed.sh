@@ -7,6 +7,7 @@ head -c $((256 * 2048 * 4)) /dev/urandom > this_year.raw
 
 pack_by_name() { "$PROGRAM" pack grid.raw - --columns 256 --rows 2048; }
 pack_redirected() { "$PROGRAM" pack - - --columns 256 --rows 2048 < grid.raw; }
+pack_writable() { "$PROGRAM" pack - - --columns 256 --rows 2048 <> grid.raw; }
 
 # The archive doesn't fit in a pipe, so the program is held up partway while the grid is replaced.
 expect_refusal() {
@@ -23,3 +24,4 @@ expect_refusal() {
 
 expect_refusal pack_by_name
 expect_refusal pack_redirected
+expect_refusal pack_writable

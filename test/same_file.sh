@@ -68,3 +68,24 @@ try_all() {
 
 cat failures
 test ! -s failures
+
+# One socket can be both, as it is under ssh, and either can be a file that has no name.
+python3 - <<'END'
+import os, socket, subprocess, tempfile
+
+unpack = [os.environ["PROGRAM"], "unpack", "-", "-"]
+archive, grid = open("archive", "rb").read(), open("grid", "rb").read()
+
+ours, theirs = socket.socketpair()
+ours.sendall(archive)
+ours.shutdown(socket.SHUT_WR)
+subprocess.run(unpack, stdin=theirs, stdout=theirs, check=True)
+assert ours.recv(100) == grid
+
+with tempfile.TemporaryFile(dir=".") as source, tempfile.TemporaryFile(dir=".") as output:
+    source.write(archive)
+    source.seek(0)
+    subprocess.run(unpack, stdin=source, stdout=output, check=True)
+    output.seek(0)
+    assert output.read() == grid
+END
