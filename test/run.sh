@@ -21,3 +21,10 @@ cmp again.raw noise.raw
 code=0
 "$PROGRAM" check short.tpu || code=$?
 test "$code" = 1
+
+# Output that can't be written is exit code 2, for every command.
+for command in 'pack noise.raw - --columns 600 --rows 300' 'unpack noise.tpu -' 'check noise.tpu'; do
+  code=0
+  "$PROGRAM" $command >&- || code=$?
+  test "$code" = 2
+done
