@@ -70,7 +70,7 @@ fn check(from: cli.FileOrDash) {
   input = open_input(from, none)
   var source = archive.open(input.reader())
   packing.check(edit source)
-  Console.print("ok: {source.grid.columns} x {source.grid.rows} cells")
+  io.write_stdout("ok: {source.grid.columns} x {source.grid.rows} cells\n")
 }
 
 fn run(command: Command) {
