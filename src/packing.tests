@@ -1,9 +1,17 @@
 import system { FakeDisk, FakeEnv }
+import ./ascii_grid
 
 with Fs, Disk, FileInfo, FileControl = FakeDisk.new(), Env = FakeEnv.new()
 
 // Returns whether packing succeeded, and all that it wrote either way, as a pipe would get it.
-fn pack_to_pipe(take source: grid_file.Reader) -> (Bool, List<u8>) {
+fn pack_to_pipe(grid: Grid, is_text: Bool) -> (Bool, List<u8>) {
+  input = io.reader("grid")
+  var source = if is_text {
+    grid_file.open_text(input) catch ascii_grid.BadHeader(_) { return (false, []) }
+  } else {
+    grid_file.open_raw(input, grid)
+  }
+
   var written = List<u8>()
   _ = pack(edit source, bytes => written.extend(bytes)) catch grid_file.BadGrid(_) {
     return (false, written)
@@ -14,7 +22,7 @@ fn pack_to_pipe(take source: grid_file.Reader) -> (Bool, List<u8>) {
 
 fn passes_check(bytes: [u8]) -> Bool {
   Fs.files["archive"] = copy bytes
-  var source = archive.open(io.reader("archive"))
+  var source = archive.open(io.reader("archive")) catch archive.Damaged(_) { return false }
   check(edit source) catch archive.Damaged(_) { return false }
   true
 }
@@ -36,8 +44,6 @@ test "what's written passes its check only if the grid was accepted" (cut: u8, e
   body = writer.write(cells)
   Fs.files["grid"] = concat([header, body[..max(body.size - cut, 0)], extra])
 
-  input = io.reader("grid")
-  source = if is_text { grid_file.open_text(input) } else { grid_file.open_raw(input, grid) }
-  (is_accepted, written) = pack_to_pipe(source)
+  (is_accepted, written) = pack_to_pipe(grid, is_text)
   expect passes_check(written) == is_accepted
 }
