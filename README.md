@@ -24,7 +24,7 @@ A grid is an ESRI ASCII grid, or raw little-endian signed 32-bit numbers, for wh
 
     head -c 24000 /dev/zero | ./uphill pack - flat.tpu --columns 100 --rows 60 --no-data -9999
 
-`check` unpacks every tile and tests it, but writes nothing. Run it before you delete an original. The exit code is 1 for a bad grid or a damaged archive, and 2 for a wrong command line or a file that can't be read or written.
+`check` unpacks every tile and tests it, but writes nothing. It shows that the archive is intact, and doesn't look at the original, so unpack and compare as above before you delete one. The exit code is 1 for a bad grid or a damaged archive, and 2 for a wrong command line, a file that can't be read or written, or a grid that changes while it's being packed.
 
 ## Memory and speed
 
@@ -63,6 +63,7 @@ The claims stand beside the code that's named here, and the longer lemmas are in
 
 **Checked on every run**
 - A tile's cells have to match a CRC-32 of the original cells before they're written. The checksums are chained, so a tile that's missing or out of place is caught too. Random damage has about one chance in four billion of passing.
+- Each piece of an archive is written only if the grid's file still has the size and time that it was opened with.
 - A tile's stream is no longer than a reader will accept, which is 768 KB. None should ever be, and `pack` would stop sooner than write one.
 
 **Only tested**
@@ -71,4 +72,6 @@ The claims stand beside the code that's named here, and the longer lemmas are in
 - That archives from the first release still unpack. Three are kept in test/kept/, and mustn't ever be packed again. The proofs only show that today's packing and unpacking agree with each other.
 - That memory doesn't grow with a grid's width or height, for all three commands (test/memory.sh, which needs GNU time).
 - That an archive with a flipped bit, or cut short, never gives wrong heights or a crash.
-- That a failure, a signal or a power cut leaves the old output or the whole new one, and that an output never replaces its input.
+- That a failure, a signal or a power cut leaves the old output or the whole new one, and that a refused grid never leaves a whole archive in a pipe.
+- That an output never replaces its input, by any name or redirection (test/same_file.sh).
+- That an input which is written over during a run never gives a mixture of the old and the new.
