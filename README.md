@@ -30,7 +30,7 @@ A grid is an ESRI ASCII grid, or raw little-endian signed 32-bit numbers, for wh
 
 Only one tile is in memory. The 256 rows that it belongs to wait in a scratch file in `$TMPDIR`, which takes 1 KB for each column. If your /tmp is held in memory, point `TMPDIR` at a disk.
 
-On one core, a grid of 1,001,472 x 512 cells took 57 s to pack and 49 s to unpack. A run takes under 9 MB of memory, even for noise.
+On one core, a grid of 1,001,472 x 512 cells took 57 s to pack and 49 s to unpack. A run takes about 10 MB of memory, even for noise.
 
 ## How it works
 
