@@ -7,6 +7,8 @@ pub type Input {
   opened_as: io.Stat?,
 }
 
+pub data Changed { name: Text }
+
 // No path means standard input.
 pub fn Input.open(path: Path?) -> Input {
   file: io.File? = if path is some(name) { io.open(name) } else { io.open_stdin() }
@@ -32,6 +34,6 @@ pub fn Input.is_harmed_by(self, output: Path?) -> Bool {
 // Fails if this is a regular file, and its size or time has changed since it was opened.
 pub fn Input.expect_unchanged(self) {
   if @opened_as is some(first) and first.kind is :file and @stat() != first {
-    fail io.error(@path, :changed)
+    fail Changed { name: "{@path}" }
   }
 }

@@ -6,7 +6,7 @@ import ./archive
 import ./ascii_grid
 import ./grid { Grid, Length }
 import ./grid_file
-import ./input { Input }
+import ./input { Changed, Input }
 import ./packing
 
 // Packs grids of heights in whole millimeters, without loss. A file can be -, for a pipe.
@@ -44,6 +44,17 @@ fn open_grid(take input: io.Reader, options: RawOptions) -> grid_file.Reader {
 
 fn pack(from: cli.FileOrDash, to: cli.FileOrDash, options: RawOptions) {
   input = open_input(from, to.path())
+  pack_input(input, to, options) catch failure {
+    // A change may first show as a bad grid, or as `busy`, which means that a read fell short.
+    if failure is ascii_grid.BadHeader(_) | grid_file.BadGrid(_) | io.Error { reason: :busy, .. } {
+      input.expect_unchanged()
+    }
+
+    fail failure
+  }
+}
+
+fn pack_input(input: Input, to: cli.FileOrDash, options: RawOptions) {
   var source = open_grid(input.reader(), options)
   var report = ""
   io.save_or_print(to.path(), add => {
@@ -89,6 +100,9 @@ fn run_and_report(command: Command) -> u8 {
       archive.Damaged(problem) => io.report(1, "uphill: {problem}")
       packing.Interrupted(_) => io.report(2, "uphill: interrupted")
       SameFile(_) => io.report(2, "uphill: the output would replace the input")
+      Changed(file) => {
+        io.report(2, "uphill: {quoted_line(file.name)}: it changed while it was being packed")
+      }
       io.Error(problem) => io.report(2, "uphill: {problem}")
     }
   }

@@ -176,35 +176,45 @@ fn output_for(command: Str, input: [u8]) -> List<u8> {
   read_file_bytes("out") else panic("it was just written")
 }
 
-// Writes over a command's input just before each of its file operations in turn.
-fn expect_no_mixture(command: Str, before: [u8], after: [u8]) {
-  whole_outputs = [output_for(command, before), output_for(command, after)]
-  var operation = 1, refusals = 0
+// Writes over a command's input just before each of its file operations in turn. Returns each run's
+// result, and what's in its output afterward.
+fn runs_with_change(command: Str, before: [u8], after: [u8]) -> List<(CommandResult, List<u8>)> {
+  var runs = List<(CommandResult, List<u8>)>()
   loop {
     write_file("in", before)
     write_file("out", "old")
     _ = tasks.sleep(1s)  // so that the file's time changes
     (result, change) = sim.pause_at_file_operation(
-      operation,
+      runs.size + 1,
       1m,
       () => run_command("{command} in out"),
       _ => write_file("in", after),
     )
 
-    output = read_file_bytes("out") else panic("it's never removed")
+    runs.push((result, read_file_bytes("out") else panic("it's never removed")))
+    if change is none { return runs }
+  }
+}
+
+// Returns the results of the runs that were refused.
+fn expect_no_mixture(command: Str, before: [u8], after: [u8]) -> List<CommandResult> {
+  whole_outputs = [output_for(command, before), output_for(command, after)]
+  runs = runs_with_change(command, before, after)
+  var refusals = List<CommandResult>()
+  for (result, output) in runs {
     if result.exit_code == 0 {
       expect whole_outputs.has(output)
     } else {
       expect result.exit_code is 1 | 2 and output == "old".bytes
-      refusals += 1
+      refusals.push(result)
     }
-
-    if change is none { break }
-    operation += 1
   }
 
-  expect 0 < refusals < operation
+  expect 0 < refusals.size < runs.size
+  refusals
 }
+
+const changed = refused(2, "\"in\": it changed while it was being packed")
 
 // Its two cells are too far apart to be read in one go.
 fn long_text(height: Int) -> List<u8> {
@@ -214,7 +224,21 @@ fn long_text(height: Int) -> List<u8> {
 test "whenever a grid changes, its archive is of the old one or the new one" with scenarios {
   // The file keeps its size, shrinks or grows.
   height = each(200, 2, 20_000)
-  with_tool(() => expect_no_mixture("pack", long_text(100), long_text(height)))
+  with_tool(() => {
+    for refusal in expect_no_mixture("pack", long_text(100), long_text(height)) {
+      expect refusal == changed
+    }
+  })
+}
+
+test "a grid that's made bad during a pack is refused for changing" with scenarios {
+  before = long_text(100)
+  after = each(before.replace("ncols", "NULLS"), before.replace("100\n", "1.5\n"))
+  with_tool(() => {
+    // A change that leaves a good grid shows which runs should notice one.
+    if_good = runs_with_change("pack", before, long_text(200)).map(run => run.0 == changed)
+    expect runs_with_change("pack", before, after).map(run => run.0 == changed) == if_good
+  })
 }
 
 test "whenever an archive changes, it unpacks to the old grid or the new one" with scenarios {
@@ -222,7 +246,7 @@ test "whenever an archive changes, it unpacks to the old grid or the new one" wi
   noise = List.filled_by(2 * 8192, at => u8.wrap(crc.crc32(0, "{at}")))
   with_tool(() => {
     (before, after) = (output_for(pack_noise, noise[..8192]), output_for(pack_noise, noise[8192..]))
-    expect_no_mixture("unpack", before, after)
+    _ = expect_no_mixture("unpack", before, after)
   })
 }
 

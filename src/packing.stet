@@ -19,7 +19,7 @@ fn each_tile<E>(grid: Grid, top: Int, handle: fn(Int, Frame) fails E) {
   }
 }
 
-pub fn pack(edit source: grid_file.Reader, add: fn([u8]) fails io.Error) -> Savings {
+pub fn pack<E>(edit source: grid_file.Reader, add: fn([u8]) fails E) -> Savings {
   // Each tile is written in flood order exactly when that's smaller.
   claim before archive.Writer.record(tile: cells, order: chosen) {
     (chosen == :flood) == (encode(cells, :flood).size < encode(cells, :rows).size)

@@ -9,19 +9,26 @@ pack_by_name() { "$PROGRAM" pack grid.raw - --columns 256 --rows 2048; }
 pack_redirected() { "$PROGRAM" pack - - --columns 256 --rows 2048 < grid.raw; }
 pack_writable() { "$PROGRAM" pack - - --columns 256 --rows 2048 <> grid.raw; }
 
+write_over() { cat this_year.raw 1<> grid.raw; }
+cut_short() { : > grid.raw; }
+
 # The archive doesn't fit in a pipe, so the program is held up partway while the grid is replaced.
+# Takes a way to pack it, and the name that the message should give.
 expect_refusal() {
   cp last_year.raw grid.raw
   touch -t 200001010000 grid.raw
-  { code=0; "$1" || code=$?; echo "$code" > code; } |
-    { dd bs=1 count=1 2> /dev/null; cat this_year.raw 1<> grid.raw; cat; } > grid.tpu
+  { code=0; "$1" 2> message || code=$?; echo "$code" > code; } |
+    { dd bs=1 count=1 2> /dev/null; "$change"; cat; } > grid.tpu
 
   test "$(cat code)" = 2
+  test "$(cat message)" = "uphill: \"$2\": it changed while it was being packed"
   code=0
   "$PROGRAM" check grid.tpu || code=$?
   test "$code" = 1
 }
 
-expect_refusal pack_by_name
-expect_refusal pack_redirected
-expect_refusal pack_writable
+for change in write_over cut_short; do
+  expect_refusal pack_by_name grid.raw
+  expect_refusal pack_redirected /dev/stdin
+  expect_refusal pack_writable /dev/stdin
+done
