@@ -1,0 +1,46 @@
+// A marker is a NODATA_value that isn't a height, such as `nan` or `-3.4028235e+38`. It's never
+// read as a number: a cell is a hole if it's spelled the same way.
+import ./ascii_grid { parse_cell }
+
+const max_size = 64
+
+// The cell that stands for a hole in a grid with a marker, where no height may have this value.
+// Archives depend on it.
+pub const marked_hole: i32 = -2_147_483_648
+
+pub type Marker { pub readonly spelling: List<u8> }
+
+pub fn Marker.of(text: [u8]) -> Marker? {
+  if text.size > max_size or parse_cell(text) is not none { return none }
+  name = without_sign(text).lower_ascii()
+  if not (name == "nan".bytes or name == "inf".bytes or is_number(name)) { return none }
+  Marker { spelling: copy text }
+}
+
+fn without_sign(text: [u8]) -> [u8] {
+  if text.starts_with("-") or text.starts_with("+") { text[1..] } else { text }
+}
+
+// The text has to be in lowercase, and without its sign.
+fn is_number(text: [u8]) -> Bool {
+  (decimal, exponent) = text.cut('e')
+  (whole, fraction) = decimal.cut('.')
+  if fraction is some(digits) and not digits.is_empty() and not is_digits(digits) { return false }
+  if exponent is some(signed) and not is_digits(without_sign(signed)) { return false }
+  is_digits(whole)
+}
+
+fn is_digits(text: [u8]) -> Bool { not text.is_empty() and text.all(byte => byte.is_digit()) }
+
+fn is_nan(word: [u8]) -> Bool { without_sign(word).equals_no_case_ascii("nan") }
+
+fn Marker.matches(self, word: [u8]) -> Bool {
+  word.equals_no_case_ascii(@spelling) or (is_nan(@spelling) and is_nan(word))
+}
+
+// Returns the cell that a word stands for in a grid with this marker.
+pub fn Marker.read(self, word: [u8]) -> i32? {
+  if @matches(word) { return marked_hole }
+  height = try parse_cell(word)
+  if height == marked_hole { none } else { height }
+}
