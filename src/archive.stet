@@ -4,11 +4,13 @@
 //   4 bytes  "TPU1"
 //   4 bytes  the columns
 //   4 bytes  the rows
-//   1 byte   1 if a value stands for holes, and otherwise 0
-//   4 bytes  that value, or 0
+//   1 byte   how the grid's file shows holes: 0 not at all, 1 by a number, or 2 by a marker
+//   4 bytes  the cell that stands for a hole in the tiles, or 0
 //   2 bytes  the size of a text grid's own header, or 0 for a raw grid
 //   that header
 //   4 bytes  the CRC-32 of the above
+//
+// A marker is read from the grid's own header. Releases from before markers refuse the 2.
 //
 // Then each tile, in row order:
 //   1 byte   the order of its cells: 0 for rows, or 1 for flood
@@ -20,7 +22,9 @@
 // fault in the decoder, and a tile that's out of place.
 import crc
 import io
-import ./grid { Grid, Length }
+import ./ascii_grid
+import ./grid { Grid, Length, NoData }
+import ./marker { marked_hole }
 import ./tile { Frame, Tile, max_side }
 import ./tile_codec { Order, decode, encode }
 
@@ -50,8 +54,13 @@ pub fn header_of(grid: Grid) -> List<u8> {
   var bytes = copy magic.bytes
   bytes.put_le32(u32(grid.columns))
   bytes.put_le32(u32(grid.rows))
-  bytes.push(if grid.no_data is none { 0 } else { 1 })
-  bytes.put_le32(u32.wrap(grid.no_data else 0))
+  bytes.push(match grid.no_data {
+    none => 0
+    :number(_) => 1
+    :marker(_) => 2
+  })
+
+  bytes.put_le32(u32.wrap(grid.no_data?.cell() else 0))
   bytes.put_le16(u16(grid.header.size))
   bytes.extend(grid.header)
   bytes.put_le32(crc.crc32(0, bytes))
@@ -130,15 +139,27 @@ pub fn open(take input: io.Reader) -> Reader {
   checksum = crc.crc32(crc.crc32(0, fixed), header)
   if read_exactly(edit input, 4).load_le32(0) != checksum { fail Damaged.bad_header }
 
-  if fixed[12] > 1 { fail Damaged.bad_header }
   grid = Grid {
     columns: Length.of(fixed.load_le32(4)) else fail Damaged.bad_header,
     rows: Length.of(fixed.load_le32(8)) else fail Damaged.bad_header,
-    no_data: if fixed[12] == 1 { i32.wrap(fixed.load_le32(13)) } else { none },
+    no_data: no_data_of(fixed[12], i32.wrap(fixed.load_le32(13)), header),
     header,
   }
 
   Reader { grid, input, checksum }
+}
+
+fn no_data_of(kind: u8, hole: i32, header: [u8]) -> NoData? {
+  match kind {
+    0 => none
+    1 => :number(hole)
+    2 if hole == marked_hole => {
+      described = ascii_grid.parse_header(header) catch _ { fail Damaged.bad_header }
+      if described.no_data is not :marker(_) { fail Damaged.bad_header }
+      described.no_data
+    }
+    else => fail Damaged.bad_header
+  }
 }
 
 pub fn Reader.next_tile(edit self, frame: Frame) -> Tile {

@@ -1,10 +1,16 @@
 import codec
 import system { FakeDisk }
+import ./grid { Header }
 import ./terrain { hole, rugged, tile_of, valley }
 
 with Fs, Disk, FileInfo, FileControl = FakeDisk.new()
 
-const sample_grid = Grid { columns: 260, rows: 2, no_data: hole, header: copy "dx 1\n".bytes }
+const sample_grid = Grid {
+  columns: 260,
+  rows: 2,
+  no_data: :number(hole),
+  header: copy "dx 1\n".bytes,
+}
 
 fn sample_tiles() -> List<Tile> { [tile_of(256, 2, (x, y) => 5 * x - y), valley(4, 2)] }
 
@@ -33,7 +39,41 @@ fn read_tiles(bytes: [u8]) -> List<Tile> {
   tiles
 }
 
-test "any header is read back" (grid: Grid) { expect open_bytes(header_of(grid)).grid == grid }
+test "any header is read back" (columns: Length, rows: Length, number: i32?, header: Header) {
+  grid = Grid { columns, rows, no_data: number.map(cell => NoData.number(cell)), header }
+  expect open_bytes(header_of(grid)).grid == grid
+}
+
+fn grid_with(no_data: Str) -> Grid {
+  ascii_grid.parse_header("ncols 1\nnrows 1\nNODATA_value {no_data}\n")
+}
+
+test "a marker is read back" {
+  grid = grid_with(each("NaN", "-inf", "-3.4028235E+38", "9".repeat(64)))
+  expect open_bytes(header_of(grid)).grid == grid
+}
+
+// Those releases refuse a header whose byte 12 is above 1.
+test "a release from before markers can't mistake one for a number" {
+  expect header_of(grid_with("nan"))[12..17] == [2, 0, 0, 0, 128]
+  expect header_of(grid_with("-2147483648"))[12..17] == [1, 0, 0, 0, 128]
+}
+
+test "an archive is refused if it doesn't have the marker that it says" {
+  // The first two are in the fixed header, and the others in the grid's own.
+  (from, to) = each(
+    ("\u{2}", "\u{3}"),
+    ("\u{2}\0", "\u{2}\u{1}"),
+    ("nan", "-99"),
+    ("nan", "NA "),
+    ("NODATA_value", "cellsize    "),
+  )
+
+  intact = header_of(grid_with("nan"))
+  var bytes = intact[..intact.size - 4].replace(from, to)
+  bytes.put_le32(crc.crc32(0, bytes))
+  expect open_bytes(bytes) fails Damaged.bad_header
+}
 
 test "tiles are read back" { expect read_tiles(sample(each(Order.all))) == sample_tiles() }
 
@@ -84,7 +124,7 @@ test "an impossible header is refused, even with the right checksum" {
 // Surveys are kept for years. Whatever changes these numbers also stops old archives from
 // unpacking, so it needs a new magic number, with today's decoder kept for the old one.
 test "the format hasn't changed" {
-  grid = Grid { columns: 2, rows: 1, no_data: hole }
+  grid = Grid { columns: 2, rows: 1, no_data: :number(hole) }
   expect codec.hex(header_of(grid)) == "54505531020000000100000001f1d8ffff00007d5264d0"
 
   fingerprint = Order.all.map(order => {

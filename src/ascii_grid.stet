@@ -1,5 +1,6 @@
 // An ESRI ASCII grid: a header of lines such as `ncols 800`, and then the cells as decimal numbers.
-import ./grid { Grid, Length, max_header_size }
+import ./grid { Grid, Length, NoData, max_header_size }
+import ./marker { Marker, marked_hole }
 
 // Only three of these matter here. The header is kept as it's written, so the others survive too.
 type Key =
@@ -22,7 +23,8 @@ pub BadHeader is Shown {
       :missing => "this isn't an ESRI ASCII grid. For a raw grid, give --columns and --rows"
       :repeated(key) => "the header has {key.name} twice"
       :bad_size(key) => "the header needs {key.name}, from 1 to 2147483647"
-      :bad_no_data => "NODATA_value has to be a whole number that fits in 32 bits"
+      :bad_no_data =>
+        "NODATA_value has to be a decimal number, nan or inf, of at most 64 characters"
       :too_long => "the header is longer than 64 KiB"
     }
   }
@@ -63,9 +65,10 @@ fn length_of(values: Map<Key, [u8]>, key: Key) -> Length {
   Length.of(number) else fail BadHeader.bad_size(key)
 }
 
-fn no_data_of(values: Map<Key, [u8]>) -> i32? {
+fn no_data_of(values: Map<Key, [u8]>) -> NoData? {
   text = try values.get(:nodata_value)
-  parse_cell(text) else fail BadHeader.bad_no_data
+  if parse_cell(text) is some(cell) { return :number(cell) }
+  :marker(Marker.of(text) else fail BadHeader.bad_no_data)
 }
 
 // Some tools write whole numbers as 41400.0, so a fraction is allowed if it's all zeros.
@@ -87,12 +90,29 @@ pub inline fn parse_cell(word: [u8]) -> i32? {
 
 pub proof fn cell_reads_back(cell: i32) { claim parse_cell(signed_decimal(cell)) == cell }
 
+// Returns the cell that one of a grid's words stands for.
+pub inline fn read_word(word: [u8], no_data: NoData?) -> i32? {
+  if no_data is :marker(marker) { marker.read(word) } else { parse_cell(word) }
+}
+
+pub spec fn word_for(cell: i32, no_data: NoData?) -> List<u8> {
+  if no_data is :marker(marker) and cell == marked_hole {
+    marker.spelling
+  } else {
+    signed_decimal(cell)
+  }
+}
+
 // Writes cells with a space between them, and each row on a line that ends as the header's does.
-pub type Writer { columns: Length, ends_with_crlf: Bool, column: Size = 0 }
+pub type Writer { columns: Length, no_data: NoData?, ends_with_crlf: Bool, column: Size = 0 }
   claim @column < @columns
 
 pub fn Writer.new(grid: Grid) -> Writer {
-  Writer { columns: grid.columns, ends_with_crlf: grid.header.ends_with("\r\n") }
+  Writer {
+    columns: grid.columns,
+    no_data: grid.no_data,
+    ends_with_crlf: grid.header.ends_with("\r\n"),
+  }
 }
 
 // The text of some cells, of which the first is in this writer's column.
@@ -100,7 +120,7 @@ pub spec fn Writer.text_of(self, cells: [i32]) -> List<u8> {
   last = cells.last() else return []
   ends_row = (@column + cells.size) % @columns == 0
   gap = if not ends_row { " " } else if @ends_with_crlf { "\r\n" } else { "\n" }
-  @text_of(cells[..cells.size - 1]) + signed_decimal(last) + gap
+  @text_of(cells[..cells.size - 1]) + word_for(last, @no_data) + gap
 }
 
 pub fn Writer.write(edit self, cells: [i32]) -> List<u8> {
@@ -111,7 +131,12 @@ pub fn Writer.write(edit self, cells: [i32]) -> List<u8> {
   for at, cell in cells {
     invariant @column == (old @column + at) % @columns
 
-    text.extend_number(cell, 10)
+    if cell == marked_hole and @no_data is :marker(marker) {
+      text.extend(marker.spelling)
+    } else {
+      text.extend_number(cell, 10)
+    }
+
     @column += 1
     if @column < @columns {
       text.push(' ')

@@ -1,6 +1,6 @@
 const header = "ncols 3\nnrows 2\nxllcorner 402000.25\nyllcorner 310000\ncellsize 0.5\n"
 
-fn grid_of(text: Str, no_data: i32?) -> Grid {
+fn grid_of(text: Str, no_data: NoData?) -> Grid {
   Grid { columns: 3, rows: 2, no_data, header: copy text.bytes }
 }
 
@@ -8,7 +8,15 @@ test "a header is kept as it's written, up to the first cell" {
   expect parse_header("{header}1 2 3\n4 5 6\n") == grid_of(header, none)
 
   odd = "\u{FEFF}NROWS\t2\r\n\r\n  NCols   3 \r\nNODATA_value -9999.0\r\n"
-  expect parse_header("{odd}-9999 2 3 4 5 6") == grid_of(odd, -9999)
+  expect parse_header("{odd}-9999 2 3 4 5 6") == grid_of(odd, :number(-9999))
+}
+
+test "a NODATA_value is a marker only if it isn't a height" {
+  padded = "0".repeat(70) + "7"
+  expect parse_header("{header}nodata_value {padded}\n").no_data == :number(7)
+  expect parse_header("{header}nodata_value -2147483648\n").no_data == :number(-2147483648)
+  expect parse_header("{header}nodata_value\t-3.4E38 \r\n").no_data is :marker(marker)
+    and marker.spelling == "-3.4E38".bytes
 }
 
 test "a header that can't be trusted is refused" {
@@ -19,7 +27,8 @@ test "a header that can't be trusted is refused" {
   expect parse_header("ncols 2147483648\nnrows 1\n") fails :bad_size(:ncols)
   expect parse_header("ncols 3 nrows 1\n") fails :bad_size(:ncols)
   expect parse_header("{header}ncols 4\n") fails :repeated(:ncols)
-  expect parse_header("{header}nodata_value -3.4e38\n") fails :bad_no_data
+  expect parse_header("{header}nodata_value -3.4e\n") fails :bad_no_data
+  expect parse_header("{header}nodata_value\n") fails :bad_no_data
   expect parse_header(header + "\n".repeat(70_000)) fails :too_long
 }
 

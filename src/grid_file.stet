@@ -2,6 +2,7 @@
 import io
 import ./ascii_grid
 import ./grid { Grid, max_header_size }
+import ./marker { marked_hole }
 import ./raw_grid { cell_size }
 
 // Rows and columns count from 1 here.
@@ -9,6 +10,7 @@ pub type BadGrid =
   | too_few_cells(columns: Int, rows: Int)
   | too_many_cells(columns: Int, rows: Int)
   | bad_cell(column: Int, row: Int)
+  | reserved_height(column: Int, row: Int)
 
 pub BadGrid is Shown {
   fn text(self) -> LogLine {
@@ -17,6 +19,9 @@ pub BadGrid is Shown {
       :too_many_cells(columns, rows) => "there's more after the {columns} x {rows} cells"
       :bad_cell(column, row) => {
         "row {row}, column {column} isn't a whole number of millimeters that fits in 32 bits"
+      }
+      :reserved_height(column, row) => {
+        "row {row}, column {column} is {marked_hole}, which can't be a height with this NODATA_value"
       }
     }
   }
@@ -69,21 +74,28 @@ fn Reader.next_text_cells(edit self, count: Size) -> List<i32> {
     while cells.size < count and start < text.size {
       end = start + text[start..].find_in_or_end(spaces)
       if end == text.size and not is_last { break }
-      cells.push(ascii_grid.parse_cell(text[start..end]) else fail @bad_cell(cells.size))
+      word = text[start..end]
+      cells.push(ascii_grid.read_word(word, @grid.no_data) else fail @refusal(word, cells.size))
       start = text.skip(end, spaces)
     }
 
     // One word fills the whole window.
-    if start == 0 { fail @bad_cell(cells.size) }
+    if start == 0 { fail @refusal(text, cells.size) }
     @input.skip(start)
   }
 
   cells
 }
 
-fn Reader.bad_cell(self, ahead: Size) -> BadGrid {
+// Says why a word wasn't accepted as a cell.
+fn Reader.refusal(self, word: [u8], ahead: Size) -> BadGrid {
   position = @cells_read + ahead
-  :bad_cell(position % @grid.columns + 1, position / @grid.columns + 1)
+  (column, row) = (position % @grid.columns + 1, position / @grid.columns + 1)
+  if @grid.no_data is :marker(_) and ascii_grid.parse_cell(word) == marked_hole {
+    return :reserved_height(column, row)
+  }
+
+  :bad_cell(column, row)
 }
 
 fn Reader.expect_end(edit self) {

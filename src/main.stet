@@ -4,7 +4,7 @@ import io
 import sockets
 import ./archive
 import ./ascii_grid
-import ./grid { Grid, Length }
+import ./grid { Grid, Length, NoData }
 import ./grid_file
 import ./input { Changed, Input }
 import ./packing
@@ -39,7 +39,8 @@ fn open_grid(take input: io.Reader, options: RawOptions) -> grid_file.Reader {
   (some(columns), some(rows)) =
     (options.columns, options.rows) else return grid_file.open_text(input)
 
-  grid_file.open_raw(input, Grid { columns, rows, no_data: options.no_data })
+  no_data = options.no_data.map(cell => NoData.number(cell))
+  grid_file.open_raw(input, Grid { columns, rows, no_data })
 }
 
 fn pack(from: cli.FileOrDash, to: cli.FileOrDash, options: RawOptions) {

@@ -1,7 +1,7 @@
 import ./terrain { hole, tile_of }
 
 test "the report adds up every tile" {
-  var savings = Savings(Grid { columns: 300, rows: 10, no_data: hole }, 21)
+  var savings = Savings(Grid { columns: 300, rows: 10, no_data: :number(hole) }, 21)
   savings.count(
     tile_of(256, 10, (x, _) => if x < 200 { Int(hole) } else { 0 }),
     Packed { order: :flood, stream: List.filled(1000, u8(1)), size_by_rows: 1150 },
