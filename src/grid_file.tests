@@ -29,6 +29,13 @@ test "a number that straddles the end of a window is read whole" {
     == [1, 123_456, 3, 4]
 }
 
+test "a marker that straddles the end of a window is read whole" {
+  // Its first few characters would pass for a height.
+  padding = " ".repeat(window - each(1..=12))
+  expect read_text("{two_by_two}NODATA_value -3.4e+38\n1 {padding}-3.4e+38 3 4")
+    == [1, marked_hole, 3, 4]
+}
+
 test "a grid that isn't what its header says is refused" {
   expect read_text("{two_by_two}1 2 3\n") fails BadGrid.too_few_cells(2, 2)
   expect read_text("{two_by_two}1 2 3 4 5") fails BadGrid.too_many_cells(2, 2)

@@ -330,3 +330,11 @@ test "archives from the first release still unpack" with scenarios {
     expect_to_unpack(kept_extremes, 1_536, 0x2FE7AC87)
   })
 }
+
+// The first release with markers packed this, and it mustn't be packed again either. It's a text
+// grid whose heights include -9999 and -2147483647.
+const kept_marked: [u8] = embed "../test/kept/marked.tpu"
+
+test "the first archive with a marker still unpacks" with scenarios {
+  with_tool(() => expect_to_unpack(kept_marked, 2_527, 0x604F1405))
+}

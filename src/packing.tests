@@ -1,5 +1,6 @@
 import system { FakeDisk, FakeEnv }
 import ./ascii_grid
+import ./terrain { Landscape, hole }
 
 with Fs, Disk, FileInfo, FileControl = FakeDisk.new(), Env = FakeEnv.new()
 
@@ -46,4 +47,74 @@ test "what's written passes its check only if the grid was accepted" (cut: u8, e
 
   (is_accepted, written) = pack_to_pipe(grid, is_text)
   expect passes_check(written) == is_accepted
+}
+
+fn text_of(columns: Int, rows: Int, no_data: Str, word_at: fn(Int) -> Text) -> List<u8> {
+  var text = "ncols {columns}\nnrows {rows}\nNODATA_value {no_data}\n"
+  for at in 0..columns * rows {
+    text.add(word_at(at) + if (at + 1) % columns == 0 { "\n" } else { " " })
+  }
+
+  text.into_bytes()
+}
+
+fn pack_text(text: [u8]) -> List<u8> {
+  Fs.files["grid"] = copy text
+  var source = grid_file.open_text(io.reader("grid")), written = List<u8>()
+  _ = pack(edit source, bytes => written.extend(bytes))
+  written
+}
+
+fn unpack_bytes(bytes: [u8]) -> List<u8> {
+  Fs.files["archive"] = copy bytes
+  var source = archive.open(io.reader("archive")), written = List<u8>()
+  unpack(edit source, text => written.extend(text))
+  written
+}
+
+table Export | marker: Str               | variant: Str {
+  float      | "-3.4028234663852886e+38" | "-3.4028234663852886E+38"
+  nan        | "NaN"                     | "-nan"
+  infinity   | "-INF"                    | "-inf"
+  exponent   | "-9.999e3"                | "-9.999E3"
+  unsigned   | "4294967295"              | "4294967295"
+}
+
+table Word | height: Int? {
+  marker   | none
+  variant  | none
+  usual    | -9999
+  zero     | 0
+  lowest   | -2147483647
+  highest  | 2147483647
+}
+
+test "with a marker, holes come back as holes, and heights as heights" (
+  shape: Shape,
+  export: Export,
+  pattern: [Word; 7],
+) {
+  given = text_of(shape.columns, shape.rows, export.marker, at => match pattern[at % 7] {
+    :variant => "{export.variant}"
+    else => pattern[at % 7].height.map(height => "{height}") else "{export.marker}"
+  })
+
+  expected = text_of(shape.columns, shape.rows, export.marker, at => {
+    pattern[at % 7].height.map(height => "{height}") else "{export.marker}"
+  })
+
+  expect unpack_bytes(pack_text(given)) == expected
+}
+
+test "holes cost the same with a marker as with a number" (landscape: Landscape) {
+  cells = landscape.tile().cells.map(cell => max(cell, -2_147_483_647))
+
+  // These are as long as each other, and so the headers are too.
+  sizes = ["-9999", "-1e38"].map(no_data => {
+    pack_text(text_of(landscape.columns, landscape.rows, no_data, at => {
+      if cells[at] == hole { "{no_data}" } else { "{cells[at]}" }
+    })).size
+  })
+
+  expect sizes[0] == sizes[1]
 }

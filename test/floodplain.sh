@@ -8,6 +8,15 @@ grep -q '^tiles      12, 12 in flood order$' report
 "$PROGRAM" check survey.tpu
 "$PROGRAM" unpack survey.tpu - | cmp - survey.asc
 
+# The same survey as a floating-point layer exports it.
+sed 's/-9999/-3.4028234663852886e+38/g' survey.asc > float.asc
+"$PROGRAM" pack float.asc float.tpu 2> report
+grep -q '^cells      800 x 600, 11,440 missing$' report
+"$PROGRAM" unpack float.tpu - | cmp - float.asc
+
+# Only its header is longer.
+test "$(wc -c < float.tpu)" -eq $(($(wc -c < survey.tpu) + 18))
+
 # Each row of the survey, 125 times over.
 {
   printf 'ncols 100000\nnrows 260\nNODATA_value -9999\n'
