@@ -9,6 +9,7 @@ const max_size = 64
 pub const marked_hole: i32 = -2_147_483_648
 
 pub type Marker { pub readonly spelling: List<u8> }
+  claim parse_cell(@spelling) is none
 
 pub fn Marker.of(text: [u8]) -> Marker? {
   if text.size > max_size or parse_cell(text) is not none { return none }
@@ -38,8 +39,26 @@ fn Marker.matches(self, word: [u8]) -> Bool {
   word.equals_no_case_ascii(@spelling) or (is_nan(@spelling) and is_nan(word))
 }
 
+spec fn spells_nan(word: [u8]) -> Bool {
+  word.equals_no_case_ascii("nan")
+    or word.equals_no_case_ascii("-nan")
+    or word.equals_no_case_ascii("+nan")
+}
+
 // Returns the cell that a word stands for in a grid with this marker.
 pub fn Marker.read(self, word: [u8]) -> i32? {
+  // A word is a hole just when it's spelled as the marker is, or both are nan with any sign.
+  claim (result == marked_hole)
+    == (word.equals_no_case_ascii(@spelling) or (spells_nan(@spelling) and spells_nan(word)))
+
+  // A height is never taken for a hole. It's read as in any other grid, or else it's refused.
+  claim if parse_cell(word) is some(height) {
+    if height == marked_hole { result is none } else { result == height }
+  }
+
+  // Nothing else is taken for a height.
+  claim if parse_cell(word) is none { result is none or result == marked_hole }
+
   if @matches(word) { return marked_hole }
   height = try parse_cell(word)
   if height == marked_hole { none } else { height }
