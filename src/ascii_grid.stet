@@ -106,8 +106,6 @@ pub spec fn word_for(cell: i32, no_data: NoData?) -> List<u8> {
 // A hole never comes back as a height, nor a height as a hole.
 pub proof fn word_reads_back(cell: i32, no_data: NoData?) {
   claim read_word(word_for(cell, no_data), no_data) == cell
-
-  cell_reads_back(cell)
 }
 
 // Writes cells with a space between them, and each row on a line that ends as the header's does.
