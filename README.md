@@ -26,6 +26,18 @@ A grid is an ESRI ASCII grid, or raw little-endian signed 32-bit numbers, for wh
 
 `check` unpacks every tile and tests it, but writes nothing. It shows that the archive is intact, and doesn't look at the original, so unpack and compare as above before you delete one. The exit code is 1 for a bad grid or a damaged archive, and 2 for a wrong command line, a file that can't be read or written, or a grid that changes while it's being packed.
 
+A text grid need not end with a line break, so **a file that's cut off inside its very last number can't be told from a whole one.** 45420 would be packed as 454, and a hole written as `-3.4e+38` could be packed as the height -3.
+
+## Floating-point exports
+
+A text grid's `NODATA_value` can be a whole number that fits in 32 bits, or else a *marker* of up to 64 characters: any other decimal number, such as `-3.4028234663852886e+38`, or `nan` or `inf`. In a grid with a marker:
+
+- A cell is missing if it's spelled as the marker is, in either case. For `nan` alone, the sign is ignored too. It comes back spelled as in the header.
+- Every other cell has to be a height in whole millimeters. So `-9999` is a height, and another spelling of the marker's value, such as `-3.4e38` for `-3.4e+38`, is refused.
+- **The height -2147483648 is refused,** since other tools use it for holes. Other grids may have it.
+
+A release from before markers refuses such an archive, and says that its header is damaged. Unpack it with this one.
+
 ## Memory and speed
 
 Only one tile is in memory. The 256 rows that it belongs to wait in a scratch file in `$TMPDIR`, which takes 1 KB for each column. If your /tmp is held in memory, point `TMPDIR` at a disk.
@@ -45,7 +57,7 @@ On one core, a grid of 1,001,472 x 512 cells took 57 s to pack and 49 s to unpac
 
 Packing and unpacking run the same code, with an encoder or a decoder passed in. Both predict from a canvas that holds only the heights coded so far (canvas.stet). The rest wait apart from it (survey.stet).
 
-Row order differs in its order and in its predictor, which is the usual left + above - above left. On made-up terrain, flood order saved from 0 to 9%. Most of that comes from the wider predictor and not from the order itself (see NOTES.md). No real survey has been tried.
+Row order differs in its order and in its predictor, which is the usual left + above - above left. On made-up terrain, flood order saved from 0 to 9%. Most of that comes from the wider predictor and not from the order itself: giving row order a simple form of the same predictor cut the demo's savings from 9.2% to 1.7%. No real survey has been tried.
 
 ## How sure it is
 
@@ -60,6 +72,7 @@ The claims stand beside the code that's named here, and the longer lemmas are in
 - **A tile's record reads back.** An intact one is never called damaged, and gives its tile. No tile is returned unless it matches the checksum in the file (`Writer.record`, `Reader.next_tile`). This supposes that the file doesn't change while it's read.
 - **Each tile of an archive is in flood order exactly when that's strictly smaller,** so an archive is never larger than row order's. The report's counts of tiles and bytes are those of the header and the records that were made (`packing.pack`). Saving those bytes, printing the report and its count of holes are only tested.
 - **A height reads back from the number that's written for it,** as text or as raw bytes, and a number in text is never rounded or cut down to fit (ascii_grid.stet, raw_grid.stet). Splitting a file into its numbers is only tested.
+- **With a marker, a word is read as a hole exactly when it's spelled as one,** and a height never is (`Marker.read`). Each hole and each height reads back from the word that's written for it (`word_reads_back`, `ascii_grid.Writer.write`). Which values count as markers, and finding the marker in a grid's header or an archive's, are only tested.
 
 **Checked on every run**
 - A tile's cells have to match a CRC-32 of the original cells before they're written. The checksums are chained, so a tile that's missing or out of place is caught too. Random damage has about one chance in four billion of passing.
@@ -69,9 +82,10 @@ The claims stand beside the code that's named here, and the longer lemmas are in
 **Only tested**
 - That whole files are restored: their headers, the archive's header, and the tiles' way through the scratch file.
 - The flood's exact order: that it starts at the lowest cell, which cells count as touching, and the order in which they join the queues. It's compared with a plain flood on generated tiles of up to 48 x 48, and on four full ones.
-- That archives from the first release still unpack. Three are kept in test/kept/, and mustn't ever be packed again. The proofs only show that today's packing and unpacking agree with each other.
+- That old archives still unpack. Three from the first release and one with a marker are kept in test/kept/, and mustn't ever be packed again. The proofs only show that today's packing and unpacking agree with each other.
+- That holes cost the same with a marker as with a number, and that a marker's archive has a header that earlier releases refuse.
 - That memory doesn't grow with a grid's width or height, for all three commands (test/memory.sh, which needs GNU time).
 - That an archive with a flipped bit, or cut short, never gives wrong heights or a crash.
 - That a failure, a signal or a power cut leaves the old output or the whole new one, and that a refused grid never leaves a whole archive in a pipe.
 - That an output never replaces its input, by any name or redirection (test/same_file.sh).
-- That an input which is written over during a run never gives a mixture of the old and the new.
+- That an input which is written over during a run never gives a mixture of the old and the new, and that `pack` then says that it changed.
