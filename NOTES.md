@@ -9,12 +9,13 @@ None.
 3. A tile uses flood order only when that comes out smaller than row order, and the savings reported are real.
 4. A damaged archive is refused, and never unpacked to wrong heights.
 5. A run that fails leaves my files as they were.
-6. However large the grid is, only one tile of it is in memory.
-7. Every archive that's been written so far unpacks as it did.
+6. However large the grid is, only one tile of it is in memory, and one from each base.
+7. Every archive that's been written so far unpacks as it did, and can serve as a base.
+8. A wrong, missing or damaged base is refused, and never gives wrong heights.
+9. With its bases, an archive restores every height and every missing cell exactly, however far they are from the base's.
 
 ## Other rules
 - Plain row order predicts left + above - above left. It gets the same range coder, and the same treatment of water and holes, as flood order does.
-- Each archive stands alone. One year's survey isn't used to predict the next.
 - A height is a signed 32-bit number, which is about 2,147 km either way. One that doesn't fit, or has a fraction, is refused and never rounded. `41400.0` is accepted.
 - A grid has from 1 to 2,147,483,647 columns, and likewise rows. A file with too few or too many cells is refused.
 - A cell is missing if it equals the header's `NODATA_value`, or `--no-data`. Without one, every cell is a height, and is still restored exactly.
@@ -24,9 +25,14 @@ None.
 - A text grid need not end with a line break.
 - A text grid's header is restored byte for byte, and has to be under 64 KiB. Its cells come back as plain whole numbers with one space between them, a row to a line, and with the header's line ending. If it has a marker, its missing cells come back spelled exactly as in the header.
 - The flood spreads to all eight touching cells. Of equal cells, it spreads first from the one that it reached first. It doesn't cross holes, and starts again at the first cell in row order that they cut off.
-- If both orders come to the same size, the tile uses row order.
-- An output replaces an existing file, but only once it's complete, and never the input, even if either comes by a link or a redirection. Two slips are out of its sight: `> FILE` empties the file before the command starts, and after `cat FILE |` it can't tell where the input came from.
+- If both orders come to the same size, the tile uses row order. If it's the same size with the base as alone, it's packed alone.
+- In a tile that uses the base, cells that the base has too are flooded by their change in height. Those that are holes in the base come after them, and are flooded by their height.
+- An output replaces an existing file, but only once it's complete, and never the input or a base, even if either comes by a link or a redirection. Two slips are out of its sight: `> FILE` empties the file before the command starts, and after `cat FILE |` it can't tell where the input came from.
 - A kill or a power cut can leave an unfinished output beside the old one, under a hidden name that ends in `.saving~`. It's safe to delete.
 - A grid that's written to while it's being packed is refused, with exit code 2 and a message that names the file and says that it changed, even if the change also made it a bad grid. That's judged by its size and time, so it misses a change that keeps both. One that's renamed or deleted meanwhile is packed as it was.
 - A pipe gets output as it's made. If `pack` refuses a grid, what it has sent is an archive that's cut short, which `check` and `unpack` refuse. If `unpack` fails, the rows that it has sent are right, but may not be all of them.
 - A damaged archive is refused whole. Its good tiles aren't salvaged. Damage that changes no cell, as in a stream's last few bits, isn't noticed.
+- An archive that's packed with a base needs it even if no tile uses it, and every cell of the base is compared.
+- A base that isn't needed is never opened, so it may be damaged or not exist. One that's needed and named, but can't be opened, is exit code 2 like any other file. Exit code 1 for a missing base means that too few were named.
+- Bases are tested as they're read, so a pipe may get some rows before one is refused. Those rows are right. If a base is both wrong and damaged, it's called damaged.
+- A base is read once, from start to end, so it may be a named pipe.
