@@ -38,6 +38,17 @@ pub fn Survey.of(tile: Tile) -> Survey {
   survey
 }
 
+pub fn Survey.with_mask(self, take surveyed: Mask) -> Survey {
+  Survey { heights: @heights, surveyed }
+}
+
+// The subtraction wraps, so that the difference between any two heights fits.
+pub fn Survey.minus(self, base: Survey) -> Survey {
+  var heights = Box.of([i32(0); area])
+  for at in 0..area { heights[at] = @heights[at] -% base.heights[at] }
+  Survey { heights, surveyed: @surveyed }
+}
+
 // Whether a canvas has the height of each surveyed cell before `end`.
 pub spec fn Survey.is_drawn_on(self, canvas: Canvas, end: Int) -> Bool {
   every cell: Cell {

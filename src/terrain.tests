@@ -70,3 +70,20 @@ pub fn Landscape.tile(self) -> Tile {
     Int(i32.wrap(max(ground, Int(@water_level))))
   })
 }
+
+// Returns the same heights and holes, with another number for the holes.
+pub fn with_hole_as(tile: Tile, mark: i32) -> Tile {
+  Tile {
+    frame: Frame { ..tile.frame, no_data: mark },
+    cells: tile.cells.map(cell => if cell == tile.frame.no_data { mark } else { cell }),
+  }
+}
+
+// The same ground a year on. A fifth of its rows are measured anew, and have silted up.
+pub fn resurveyed(tile: Tile) -> Tile {
+  var rng = random.new(9)
+  tile_of(tile.frame.columns, tile.frame.rows, (x, y) => {
+    cell = tile.row(y)[x]
+    if cell == hole or y % 50 >= 10 { Int(cell) } else { cell + 40 + rng.below(25) }
+  })
+}

@@ -8,6 +8,10 @@ pub type Side = Int where 1 <= it <= max_side
 // A cell whose value is `no_data` is a hole. Every other value is a height in millimeters.
 pub data Frame { columns: Side, rows: Side, no_data: i32? }
 
+pub fn Frame.has_size_of(self, other: Frame) -> Bool {
+  @columns == other.columns and @rows == other.rows
+}
+
 // The cells are in row order.
 pub data Tile { frame: Frame, cells: List<i32> } where cells.size == frame.columns * frame.rows
 

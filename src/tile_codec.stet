@@ -1,8 +1,10 @@
 // Packs and unpacks one tile: first its holes, and then its heights, in one range-coded stream.
-import ./canvas { Canvas, area, cell_of }
+import ./canvas { Canvas, Mask, area, cell_of }
+import ./change { Change }
 import ./flood_order
 import ./holes
 import ./lockstep { Pair }
+import ./odds { BitOdds }
 import ./range_coder { Coder, Decoder, Encoder }
 import ./row_order
 import ./survey { Survey }
@@ -19,7 +21,39 @@ fn code<C: Coder>(edit coder: C, survey: Survey, frame: Frame, order: Order) -> 
     holes.is_copied(result.surveyed, survey, frame, area) and survey.is_drawn_on(result, area)
   }
 
-  var canvas = Canvas(frame, holes.code(edit coder, survey, frame))
+  surveyed = holes.code(edit coder, survey, frame)
+  code_heights(edit coder, survey, surveyed, frame, order)
+}
+
+// Returns the canvases of the old ground and the new.
+//
+// A tile that's the same as its base has only true bits and zeros to code. Each of those is at the
+// very start of the coder's range, so in row order its stream is empty.
+fn code_change<C: Coder>(
+  edit coder: C,
+  layers: Change,
+  base: Survey,
+  frame: Frame,
+  order: Order,
+) -> (Canvas, Canvas) {
+  var odds = BitOdds()
+  is_relative = coder.bit(edit odds, layers.is_relative)
+  outline = holes.code(edit coder, layers.outline, frame)
+  surveyed = if is_relative { change.flipped(outline, base) } else { outline }
+  (in_base, not_in_base) = change.split(surveyed, base)
+  old_ground = code_heights(edit coder, layers.old_ground, in_base, frame, order)
+  new_ground = code_heights(edit coder, layers.new_ground, not_in_base, frame, order)
+  (old_ground, new_ground)
+}
+
+fn code_heights<C: Coder>(
+  edit coder: C,
+  survey: Survey,
+  take surveyed: Mask,
+  frame: Frame,
+  order: Order,
+) -> Canvas {
+  var canvas = Canvas(frame, surveyed)
   match order {
     :rows => row_order.code(edit coder, edit canvas, survey)
     :flood => flood_order.code(edit coder, edit canvas, survey)
@@ -55,11 +89,22 @@ pub fn pack(tile: Tile) -> Packed {
   }
 }
 
-pub fn encode(tile: Tile, order: Order) -> List<u8> {
+// Whether a base, if there is one, covers the same cells as a frame.
+pub fn suits(base: Tile?, frame: Frame) -> Bool {
+  base is not some(earlier) or earlier.frame.has_size_of(frame)
+}
+
+pub fn encode(tile: Tile, order: Order, base: Tile? = none) -> List<u8> {
+  require suits(base, tile.frame)
   claim never panics
   claim terminates
 
-  encode_survey(Survey.of(tile), tile.frame, order)
+  survey = Survey.of(tile)
+  earlier = base else return encode_survey(survey, tile.frame, order)
+  before = Survey.of(earlier)
+  var encoder = Encoder()
+  _ = code_change(edit encoder, Change.of(survey, before, tile.frame), before, tile.frame, order)
+  encoder.finish()
 }
 
 fn encode_survey(survey: Survey, frame: Frame, order: Order) -> List<u8> {
@@ -69,13 +114,17 @@ fn encode_survey(survey: Survey, frame: Frame, order: Order) -> List<u8> {
 }
 
 // Any bytes decode to some tile, so the caller has to compare it with a checksum.
-pub fn decode(bytes: [u8], order: Order, frame: Frame) -> Tile {
+pub fn decode(bytes: [u8], order: Order, frame: Frame, base: Tile? = none) -> Tile {
+  require suits(base, frame)
   claim never panics
   claim terminates
   claim result.frame == frame
 
   var decoder = Decoder(bytes)
-  code(edit decoder, Survey.blank(), frame, order).tile()
+  earlier = base else return code(edit decoder, Survey.blank(), frame, order).tile()
+  before = Survey.of(earlier)
+  (old_ground, new_ground) = code_change(edit decoder, Change.blank(), before, frame, order)
+  change.join(old_ground, new_ground, before)
 }
 
 // Every height and every hole is restored exactly, in either order.

@@ -1,9 +1,11 @@
 import random
-import ./terrain { Landscape, Patchwork, ShortSide, hole, rugged, tile_of, valley }
+import ./terrain {
+  Landscape, Patchwork, ShortSide, hole, resurveyed, rugged, tile_of, valley, with_hole_as,
+}
 
-fn expect_round_trip(tile: Tile) {
+fn expect_round_trip(tile: Tile, base: Tile? = none) {
   for order in Order.all {
-    expect decode(encode(tile, order), order, tile.frame) == tile
+    expect decode(encode(tile, order, base), order, tile.frame, base) == tile
   }
 }
 
@@ -31,6 +33,7 @@ test "the widest, tallest and largest tiles are restored exactly" {
 test "any bytes decode without a panic" (bytes: List<u8>, order: Order, columns: ShortSide) {
   frame = Frame { columns, rows: 6, no_data: hole }
   expect decode(bytes, order, frame).frame == frame
+  expect decode(bytes, order, frame, rugged(columns, 6)).frame == frame
 }
 
 test "holes are cheap" {
@@ -67,4 +70,74 @@ test "flat water is cheap" {
   with_water = tile_of(256, 20, (x, y) => if y < 4 { bank[256 * y + x] } else { 41_400 })
   less_water = tile_of(256, 8, (x, y) => if y < 4 { bank[256 * y + x] } else { 41_400 })
   expect encode(with_water, order).size <= encode(less_water, order).size + 8
+}
+
+// A number that's a hole in one may be a height in the other.
+table Marking | no_data: i32? {
+  unmarked    | none
+  usual       | -9999
+  water       | 500
+  lowest      | -2147483648
+}
+
+test "a tile is restored from any base, however each marks its holes" (
+  now: Patchwork,
+  before: Patchwork,
+  markings: (Marking, Marking),
+) {
+  var tile = now.tile(), base = Patchwork { ..now, patches: before.patches }.tile()
+  tile.frame.no_data = markings.0.no_data
+  base.frame.no_data = markings.1.no_data
+  expect_round_trip(tile, base)
+}
+
+test "a landscape is restored from any other" (now: Landscape, before: Landscape) {
+  expect_round_trip(now.tile(), Landscape { ..before, columns: now.columns, rows: now.rows }.tile())
+}
+
+test "the largest tile is restored from a close base and a poor one" {
+  expect_round_trip(resurveyed(valley(256, 256)), each(valley(256, 256), rugged(256, 256)))
+}
+
+test "only a base's heights and holes matter" (now: Patchwork, before: Patchwork, order: Order) {
+  base = Patchwork { ..now, patches: before.patches }.tile()
+  expect encode(now.tile(), order, base) == encode(now.tile(), order, with_hole_as(base, 7))
+}
+
+test "a tile that's the same as its base has an empty stream" (landscape: Landscape) {
+  expect encode(landscape.tile(), :rows, landscape.tile()).is_empty()
+}
+
+test "so has the largest, with scattered holes that are marked differently" {
+  expect encode(rugged(256, 256), :rows, with_hole_as(rugged(256, 256), -77)).is_empty()
+}
+
+table Holes | before: Int | now: Int {  // in tenths of the cells
+  few       | 0           | 0
+  same      | 3           | 3
+  more      | 1           | 3
+  most      | 5           | 9
+}
+
+test "changed ground packs about as small as its plain difference" {
+  shares = each(Holes.all)
+  ground = valley(128, 128)
+  later = resurveyed(ground)
+  var rng = random.new(4)
+  lots = ground.cells.map(_ => rng.below(10))
+  base = tile_of(128, 128, (x, y) => {
+    if lots[128 * y + x] < shares.before { Int(hole) } else { Int(ground.row(y)[x]) }
+  })
+
+  tile = tile_of(128, 128, (x, y) => {
+    if lots[128 * y + x] < shares.now { Int(hole) } else { Int(later.row(y)[x]) }
+  })
+
+  difference = tile_of(128, 128, (x, y) => {
+    if tile.row(y)[x] == hole { Int(hole) } else { tile.row(y)[x] - base.row(y)[x] }
+  })
+
+  for order in Order.all {
+    expect encode(tile, order, base).size <= encode(difference, order).size + 8
+  }
 }
