@@ -4,13 +4,25 @@ test "the report adds up every tile" {
   var savings = Savings(Grid { columns: 300, rows: 10, no_data: :number(hole) }, 21)
   savings.count(
     tile_of(256, 10, (x, _) => if x < 200 { Int(hole) } else { 0 }),
-    Packed { order: :flood, stream: List.filled(1000, u8(1)), size_by_rows: 1150 },
+    Packed {
+      order: :flood,
+      uses_base: false,
+      stream: List.filled(1000, u8(1)),
+      size_by_rows: 1150,
+      size_alone: 1000,
+    },
     1009,
   )
 
   savings.count(
     tile_of(44, 10, (_, _) => 0),
-    Packed { order: :rows, stream: List.filled(311, u8(1)), size_by_rows: 311 },
+    Packed {
+      order: :rows,
+      uses_base: false,
+      stream: List.filled(311, u8(1)),
+      size_by_rows: 311,
+      size_alone: 311,
+    },
     320,
   )
 

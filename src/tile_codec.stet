@@ -62,31 +62,52 @@ fn code_heights<C: Coder>(
   canvas
 }
 
-pub data Packed { order: Order, stream: List<u8>, size_by_rows: Size }
+pub data Packed {
+  order: Order,
+  uses_base: Bool,
+  stream: List<u8>,
+  size_by_rows: Size,  // of the tile's stream alone, in row order
+  size_alone: Size,    // and in its smaller order
+}
 
-// Tries both orders, and keeps the smaller. A tie goes to rows, which are quicker to unpack.
-pub fn pack(tile: Tile) -> Packed {
-  claim (result.order == :flood) == (encode(tile, :flood).size < encode(tile, :rows).size)
-  claim result.stream == encode(tile, result.order)
+// Tries the tile alone and with its base, and keeps the smaller. A tie goes to the tile alone.
+pub fn pack(tile: Tile, base: Tile? = none) -> Packed {
+  require suits(base, tile.frame)
+  spec used = if result.uses_base { base } else { none }
   claim result.size_by_rows == encode(tile, :rows).size
+  claim result.size_alone == min(encode(tile, :rows).size, encode(tile, :flood).size)
+  claim result.uses_base
+    == (min(encode(tile, :rows, base).size, encode(tile, :flood, base).size) < result.size_alone)
+  claim (result.order == :flood)
+    == (encode(tile, :flood, used).size < encode(tile, :rows, used).size)
+  claim result.stream == encode(tile, result.order, used)
 
-  // Packing never makes a tile larger than plain row order would.
-  claim result.stream.size <= result.size_by_rows
+  // Packing never makes a tile larger than plain row order would, and nor does a base.
+  claim result.stream.size <= result.size_alone <= result.size_by_rows
 
   // What's kept unpacks to the same tile.
-  claim decode(result.stream, result.order, tile.frame) == tile by {
+  claim decode(result.stream, result.order, tile.frame, used) == tile by {
     every_cell_is_restored(tile, result.order)
   }
 
   survey = Survey.of(tile)
   by_rows = encode_survey(survey, tile.frame, :rows)
-  by_flood = encode_survey(survey, tile.frame, :flood)
   size_by_rows = by_rows.size
-  if by_flood.size < size_by_rows {
-    Packed { order: :flood, stream: by_flood, size_by_rows }
-  } else {
-    Packed { order: :rows, stream: by_rows, size_by_rows }
+  (order, stream) = smaller_of(by_rows, encode_survey(survey, tile.frame, :flood))
+  size_alone = stream.size
+  if base is not none {
+    (its_order, changes) = smaller_of(encode(tile, :rows, base), encode(tile, :flood, base))
+    if changes.size < size_alone {
+      return Packed { order: its_order, uses_base: true, stream: changes, size_by_rows, size_alone }
+    }
   }
+
+  Packed { order, uses_base: false, stream, size_by_rows, size_alone }
+}
+
+// A tie goes to rows, which are quicker to unpack.
+fn smaller_of(take by_rows: List<u8>, take by_flood: List<u8>) -> (Order, List<u8>) {
+  if by_flood.size < by_rows.size { (:flood, by_flood) } else { (:rows, by_rows) }
 }
 
 // Whether a base, if there is one, covers the same cells as a frame.

@@ -141,3 +141,25 @@ test "changed ground packs about as small as its plain difference" {
     expect encode(tile, order, base).size <= encode(difference, order).size + 8
   }
 }
+
+test "a close base is used, and a poor one or a tie isn't" {
+  tile = resurveyed(valley(128, 128))
+  alone = pack(tile)
+  close = pack(tile, valley(128, 128))
+  expect close.uses_base and close.stream.size < alone.stream.size / 3
+  expect (close.size_alone, close.size_by_rows) == (alone.stream.size, alone.size_by_rows)
+  expect pack(tile, rugged(128, 128)) == alone
+
+  all_hole = tile_of(1, 1, (_, _) => Int(hole))
+  expect encode(all_hole, :rows, all_hole).size == encode(all_hole, :rows).size
+  expect not pack(all_hole, all_hole).uses_base
+}
+
+test "with a base, the order goes by the change and not by the heights" {
+  (rough, ground) = (rugged(96, 96), valley(96, 96))
+  base = Tile { ..rough, cells: rough.cells.map(cell => cell >> 1) }
+  by_valley = tile_of(96, 96, (x, y) => Int(base.row(y)[x]) + ground.row(y)[x])
+  by_plane = tile_of(96, 96, (x, y) => Int(base.row(y)[x]) + 700 * x - 300 * y)
+  expect pack(by_valley, base) is Packed { order: :flood, uses_base: true, .. }
+  expect pack(by_plane, base) is Packed { order: :rows, uses_base: true, .. }
+}
