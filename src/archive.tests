@@ -1,7 +1,7 @@
 import codec
 import system { FakeDisk }
 import ./grid { Header }
-import ./terrain { hole, rugged, tile_of, valley }
+import ./terrain { hole, resurveyed, rugged, tile_of, valley }
 
 with Fs, Disk, FileInfo, FileControl = FakeDisk.new()
 
@@ -35,13 +35,20 @@ fn read_tiles(bytes: [u8]) -> List<Tile> {
     tiles.push(reader.next_tile(reader.grid.frame_at(left, 0)))
   }
 
-  reader.finish()
+  _ = reader.finish()
   tiles
 }
 
-test "any header is read back" (columns: Length, rows: Length, number: i32?, header: Header) {
+test "any header is read back" (
+  columns: Length,
+  rows: Length,
+  number: i32?,
+  header: Header,
+  base_name: BaseName?,
+) {
   grid = Grid { columns, rows, no_data: number.map(cell => NoData.number(cell)), header }
-  expect open_bytes(header_of(grid)).grid == grid
+  reader = open_bytes(header_of(grid, base_name))
+  expect reader.grid == grid and reader.base_name == base_name
 }
 
 fn grid_with(no_data: Str) -> Grid {
@@ -132,4 +139,70 @@ test "the format hasn't changed" {
   })
 
   expect fingerprint == [676_611_491, 4_129_763_624]
+}
+
+const sample_name: BaseName = copy "2025.tpu".bytes
+
+// The base of the sample's tiles.
+fn sample_base() -> List<BaseTile> {
+  var fingerprint = Fingerprint {}, base = List<BaseTile>()
+  for tile in sample_tiles().map(tile => resurveyed(tile)) {
+    fingerprint = fingerprint.after(tile)
+    base.push(BaseTile { tile, fingerprint })
+  }
+
+  base
+}
+
+fn sample_with_base(order: Order, uses_base: Bool) -> List<u8> {
+  var writer = Writer(sample_grid, sample_name), bytes = header_of(sample_grid, sample_name)
+  base = sample_base()
+  for at, tile in sample_tiles() {
+    stream = tile_codec.encode(tile, order, tile_used(base[at], uses_base))
+    bytes.append(writer.record(tile, order, stream, base[at], uses_base))
+  }
+
+  bytes + trailer_of(base[1].fingerprint)
+}
+
+fn read_with_base(bytes: [u8], base: [BaseTile]) -> (List<Tile>, Fingerprint?) {
+  var reader = open_bytes(bytes)
+  tiles = base.map(earlier => reader.next_tile(earlier.tile.frame, earlier))
+  (tiles, reader.finish())
+}
+
+test "with a base, tiles and its fingerprint are read back, or else damage is noticed" {
+  bytes = sample_with_base(each(Order.all), each(false, true))
+  base = sample_base()
+  intact = (sample_tiles(), some(base[1].fingerprint))
+  expect read_with_base(bytes, base) == intact
+  expect read_with_base(bytes + [0], base) fails Damaged.trailing_bytes(_)
+  for at in 0..bytes.size {
+    expect read_with_base(bytes[..at], base) fails Damaged(_)
+    var damaged = copy bytes
+    damaged[at] ^= u8(1) << (at % 8)
+    unpacked = read_with_base(damaged, base) catch Damaged(_) { continue }
+    expect unpacked == intact
+  }
+}
+
+// A CRC of the cells alone could be matched by a base that's made for the purpose.
+test "a tile is refused if its base's fingerprint differs, and the trailer can still be reached" {
+  var reader = open_bytes(sample_with_base(:rows, each(false, true)))
+  base = sample_base()
+  wrong = BaseTile { ..base[0], fingerprint: Fingerprint {} }
+  expect reader.next_tile(wrong.tile.frame, wrong) fails Damaged.bad_tile(38)
+  reader.skip_tile()
+  expect reader.finish() == base[1].fingerprint
+}
+
+test "a tile can't use a base that its archive doesn't have" {
+  var bytes = sample()
+  bytes[28] += 2
+  expect read_tiles(bytes) fails Damaged.bad_tile(28)
+}
+
+// Those releases refuse whatever doesn't begin with "TPU1".
+test "a release from before bases can't take an archive that needs one for whole" {
+  expect header_of(sample_grid, sample_name).starts_with("TPU2")
 }

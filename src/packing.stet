@@ -90,7 +90,7 @@ pub fn unpack(edit source: archive.Reader, add: fn([u8]) fails io.Error) {
     band.drain(side_at(top, grid.rows), cells => add(writer.write(cells)))
   }
 
-  source.finish()
+  _ = source.finish()
 }
 
 // Unpacks every tile and tests its checksum, but writes nothing.
@@ -100,5 +100,5 @@ pub fn check(edit source: archive.Reader) {
     each_tile(grid, top, (_, frame) => { _ = source.next_tile(frame) })
   }
 
-  source.finish()
+  _ = source.finish()
 }
