@@ -38,3 +38,12 @@ pub fn Grid.frame_at(self, left: Int, top: Int) -> Frame {
 
   Frame { columns: side_at(left, @columns), rows: side_at(top, @rows), no_data: @no_data?.cell() }
 }
+
+fn Grid.tiles_across(self) -> Int { @columns.ceil_div(max_side) }
+
+pub fn Grid.tile_count(self) -> Int { @tiles_across() * @rows.ceil_div(max_side) }
+
+// Tiles are counted in row order, from 0.
+pub fn Grid.frame_of_tile(self, index: Int) -> Frame {
+  @frame_at(index % @tiles_across() * max_side, index / @tiles_across() * max_side)
+}

@@ -4,22 +4,31 @@ import io
 import sockets
 import ./archive
 import ./ascii_grid
+import ./chain { BadBase, Base, Chain }
 import ./grid { Grid, Length, NoData }
 import ./grid_file
 import ./input { Changed, Input }
+import ./interruption { Interrupted }
 import ./packing
 
 // Packs grids of heights in whole millimeters, without loss. A file can be -, for a pipe.
 type Command =
   // pack a grid, and report the savings
-  | pack(grid: cli.FileOrDash, archive: cli.FileOrDash, RawOptions)
-  | unpack(archive: cli.FileOrDash, grid: cli.FileOrDash)  // restore a grid
-  | check(archive: cli.FileOrDash)  // test that an archive restores what was packed
+  | pack(grid: cli.FileOrDash, archive: cli.FileOrDash, PackOptions)
+  | unpack(archive: cli.FileOrDash, grid: cli.FileOrDash, BaseOptions)  // restore a grid
+  | check(archive: cli.FileOrDash, BaseOptions)  // test that an archive restores what was packed
 
-data RawOptions {
+type Bases = List<cli.File> where it.size <= 50, "can be given at most 50 times"
+
+data BaseOptions {
+  base: Bases,  // the archive's base. If that needs one too, give each, oldest first
+}
+
+data PackOptions {
   columns: Length?,  // read a raw grid of little-endian 32-bit heights, this wide
-  rows: Length?,     // and this tall. Without these, GRID is an ESRI ASCII grid
-  no_data: i32?,     // the number that stands for a missing cell in a raw grid
+  rows: Length?,  // and this tall. Without these, GRID is an ESRI ASCII grid
+  no_data: i32?,  // the number that stands for a missing cell in a raw grid
+  base: Bases,  // an earlier archive to pack against. If that needs a base, give each, oldest first
 }
   where (columns is none) == (rows is none), "--columns and --rows go together",
     no_data is none or columns is not none, "--no-data is only for a raw grid"
@@ -35,7 +44,7 @@ fn open_input(from: cli.FileOrDash, output: Path?) -> Input {
   input
 }
 
-fn open_grid(take input: io.Reader, options: RawOptions) -> grid_file.Reader {
+fn open_grid(take input: io.Reader, options: PackOptions) -> grid_file.Reader {
   (some(columns), some(rows)) =
     (options.columns, options.rows) else return grid_file.open_text(input)
 
@@ -43,9 +52,10 @@ fn open_grid(take input: io.Reader, options: RawOptions) -> grid_file.Reader {
   grid_file.open_raw(input, Grid { columns, rows, no_data })
 }
 
-fn pack(from: cli.FileOrDash, to: cli.FileOrDash, options: RawOptions) {
+fn pack(from: cli.FileOrDash, to: cli.FileOrDash, options: PackOptions) {
+  bases = options.base.map(file => file.path())
   input = open_input(from, to.path())
-  pack_input(input, to, options) catch failure {
+  pack_input(input, to, options, bases) catch failure {
     // A change may first show as a bad grid, or as `busy`, which means that a read fell short.
     if failure is ascii_grid.BadHeader(_) | grid_file.BadGrid(_) | io.Error { reason: :busy, .. } {
       input.expect_unchanged()
@@ -55,11 +65,11 @@ fn pack(from: cli.FileOrDash, to: cli.FileOrDash, options: RawOptions) {
   }
 }
 
-fn pack_input(input: Input, to: cli.FileOrDash, options: RawOptions) {
-  var source = open_grid(input.reader(), options)
+fn pack_input(input: Input, to: cli.FileOrDash, options: PackOptions, bases: [Path]) {
+  var source = open_grid(input.reader(), options), base = Base.open_last(bases, source.grid)
   var report = ""
   io.save_or_print(to.path(), add => {
-    savings = packing.pack(edit source, bytes => {
+    savings = packing.pack(edit source, edit base, bytes => {
       // A grid has no checksum, so nothing else would notice if it became a mixture of two.
       input.expect_unchanged()
       add(bytes)
@@ -72,24 +82,26 @@ fn pack_input(input: Input, to: cli.FileOrDash, options: RawOptions) {
   io.print_error(report)
 }
 
-fn unpack(from: cli.FileOrDash, to: cli.FileOrDash) {
+fn unpack(from: cli.FileOrDash, to: cli.FileOrDash, options: BaseOptions) {
+  bases = options.base.map(file => file.path())
   input = open_input(from, to.path())
-  var source = archive.open(input.reader())
+  var source = Chain(archive.open(input.reader()), bases)
   io.save_or_print(to.path(), add => packing.unpack(edit source, add))
 }
 
-fn check(from: cli.FileOrDash) {
+fn check(from: cli.FileOrDash, options: BaseOptions) {
+  bases = options.base.map(file => file.path())
   input = open_input(from, none)
-  var source = archive.open(input.reader())
+  var source = Chain(archive.open(input.reader()), bases)
   packing.check(edit source)
-  io.write_stdout("ok: {source.grid.columns} x {source.grid.rows} cells\n")
+  io.write_stdout("ok: {source.grid().columns} x {source.grid().rows} cells\n")
 }
 
 fn run(command: Command) {
   match command {
     :pack(input, output, options) => pack(input, output, options)
-    :unpack(input, output) => unpack(input, output)
-    :check(input) => check(input)
+    :unpack(input, output, options) => unpack(input, output, options)
+    :check(input, options) => check(input, options)
   }
 }
 
@@ -99,7 +111,8 @@ fn run_and_report(command: Command) -> u8 {
       ascii_grid.BadHeader(problem) => io.report(1, "uphill: {problem}")
       grid_file.BadGrid(problem) => io.report(1, "uphill: {problem}")
       archive.Damaged(problem) => io.report(1, "uphill: {problem}")
-      packing.Interrupted(_) => io.report(2, "uphill: interrupted")
+      BadBase(problem) => io.report(1, "uphill: {problem}")
+      Interrupted(_) => io.report(2, "uphill: interrupted")
       SameFile(_) => io.report(2, "uphill: the output would replace the input")
       Changed(file) => {
         io.report(2, "uphill: {quoted_line(file.name)}: it changed while it was being packed")

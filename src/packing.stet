@@ -1,37 +1,53 @@
 // Packs and unpacks a whole grid, a band at a time and a tile at a time.
 import io
-import tasks
-import ./archive { tile_header_size }
+import ./archive { BaseTile, tile_header_size, tile_used }
 import ./band { Band }
+import ./chain { Base, Chain }
 import ./grid { Grid, side_at }
 import ./grid_file
+import ./interruption { expect_no_signal }
 import ./savings { Savings, Totals }
 import ./tile { Frame, max_side }
 import ./tile_codec { encode }
 
-pub data Interrupted {}
-
 // Calls `handle` with the first column and the frame of each tile in the band that begins at `top`.
 fn each_tile<E>(grid: Grid, top: Int, handle: fn(Int, Frame) fails E) {
   for left in 0..grid.columns by max_side {
-    if not tasks.yield_now() { fail Interrupted {} }  // A signal is only noticed at a wait.
+    expect_no_signal()
     handle(left, grid.frame_at(left, top))
   }
 }
 
-pub fn pack<E>(edit source: grid_file.Reader, add: fn([u8]) fails E) -> Savings {
+pub fn pack<E>(edit source: grid_file.Reader, edit base: Base?, add: fn([u8]) fails E) -> Savings {
   // Each tile is written in flood order exactly when that's smaller.
-  claim before archive.Writer.record(tile: cells, order: chosen) {
-    (chosen == :flood) == (encode(cells, :flood).size < encode(cells, :rows).size)
+  claim before archive.Writer.record(
+    tile: cells,
+    order: chosen,
+    base: earlier,
+    uses_base: is_used,
+  ) {
+    used = tile_used(earlier, is_used)
+    (chosen == :flood) == (encode(cells, :flood, used).size < encode(cells, :rows, used).size)
+  }
+
+  // And it uses the base exactly when that's smaller.
+  claim before archive.Writer.record(tile: cells, base: earlier, uses_base: is_used) {
+    alone = min(encode(cells, :rows).size, encode(cells, :flood).size)
+    is_used
+      == (min(encode(cells, :rows, earlier?.tile).size, encode(cells, :flood, earlier?.tile).size)
+        < alone)
   }
 
   grid = source.grid
-  header = archive.header_of(grid)
+  base_name = base?.name()
+  header = archive.header_of(grid, base_name)
   add(header)
   var written: ProofOnly<Totals> =
     proof_only(Totals { size: header.size, size_by_rows: header.size })
 
-  var band = Band(grid.columns), writer = archive.Writer(grid), savings = Savings(grid, header.size)
+  var band = Band(grid.columns)
+  var writer = archive.Writer(grid, base_name)
+  var savings = Savings(grid, header.size)
   for top in 0..grid.rows by max_side {
     invariant savings.matches(written), written.size <= written.size_by_rows
 
@@ -41,15 +57,23 @@ pub fn pack<E>(edit source: grid_file.Reader, add: fn([u8]) fails E) -> Savings 
       invariant savings.matches(written), written.size <= written.size_by_rows
 
       tile = band.tile_at(left, frame)
-      packed = tile_codec.pack(tile)
-      record = writer.record(tile, packed.order, packed.stream)
+      earlier: BaseTile? = if edit base is some(opened) { opened.next_tile() } else { none }
+      packed = tile_codec.pack(tile, earlier?.tile)
+      record = writer.record(tile, packed.order, packed.stream, earlier, packed.uses_base)
       add(record)
 
       // The record holds what was packed.
-      prove record.size == tile_header_size + packed.stream.size, record[0] == Int(packed.order)
+      prove record.size == tile_header_size + packed.stream.size,
+        record[0] == Int(packed.order) + 2 * Int(packed.uses_base)
       written = with_record(written, record, packed.size_by_rows)
       savings.count(tile, packed, record.size)
     })
+  }
+
+  // The base is tested to its end first, so one that's refused never gives a whole archive.
+  if edit base is some(opened) {
+    opened.finish()
+    add(archive.trailer_of(opened.fingerprint))
   }
 
   savings_are_real(savings, proof_only(written))
@@ -65,7 +89,7 @@ fn with_record(
   proof_only(
     Totals {
       tiles: _totals.tiles + 1,
-      flooded_tiles: _totals.flooded_tiles + Int(_record.first() == 1),
+      flooded_tiles: _totals.flooded_tiles + Int(_record.first() is some(1 | 3)),
       size: _totals.size + _record.size,
       size_by_rows: _totals.size_by_rows + tile_header_size + _size_by_rows,
     }
@@ -80,25 +104,25 @@ fn savings_are_real(_savings: Savings, _written: ProofOnly<Totals>) {
   proved require _written.size <= _written.size_by_rows
 }
 
-pub fn unpack(edit source: archive.Reader, add: fn([u8]) fails io.Error) {
-  grid = source.grid
+pub fn unpack(edit source: Chain, add: fn([u8]) fails io.Error) {
+  grid = source.grid()
   add(grid.header)
 
   var band = Band(grid.columns), writer = grid_file.Writer(grid)
   for top in 0..grid.rows by max_side {
-    each_tile(grid, top, (left, frame) => band.put_tile(left, source.next_tile(frame)))
+    each_tile(grid, top, (left, _) => band.put_tile(left, source.next_tile()))
     band.drain(side_at(top, grid.rows), cells => add(writer.write(cells)))
   }
 
-  _ = source.finish()
+  source.finish()
 }
 
 // Unpacks every tile and tests its checksum, but writes nothing.
-pub fn check(edit source: archive.Reader) {
-  grid = source.grid
+pub fn check(edit source: Chain) {
+  grid = source.grid()
   for top in 0..grid.rows by max_side {
-    each_tile(grid, top, (_, frame) => { _ = source.next_tile(frame) })
+    each_tile(grid, top, (_, _) => { _ = source.next_tile() })
   }
 
-  _ = source.finish()
+  source.finish()
 }

@@ -14,7 +14,8 @@ fn pack_to_pipe(grid: Grid, is_text: Bool) -> (Bool, List<u8>) {
   }
 
   var written = List<u8>()
-  _ = pack(edit source, bytes => written.extend(bytes)) catch grid_file.BadGrid(_) {
+  var base: Base? = none
+  _ = pack(edit source, edit base, bytes => written.extend(bytes)) catch grid_file.BadGrid(_) {
     return (false, written)
   }
 
@@ -23,7 +24,8 @@ fn pack_to_pipe(grid: Grid, is_text: Bool) -> (Bool, List<u8>) {
 
 fn passes_check(bytes: [u8]) -> Bool {
   Fs.files["archive"] = copy bytes
-  var source = archive.open(io.reader("archive")) catch archive.Damaged(_) { return false }
+  reader = archive.open(io.reader("archive")) catch archive.Damaged(_) { return false }
+  var source = Chain(reader, [])
   check(edit source) catch archive.Damaged(_) { return false }
   true
 }
@@ -61,13 +63,14 @@ fn text_of(columns: Int, rows: Int, no_data: Str, word_at: fn(Int) -> Text) -> L
 fn pack_text(text: [u8]) -> List<u8> {
   Fs.files["grid"] = copy text
   var source = grid_file.open_text(io.reader("grid")), written = List<u8>()
-  _ = pack(edit source, bytes => written.extend(bytes))
+  var base: Base? = none
+  _ = pack(edit source, edit base, bytes => written.extend(bytes))
   written
 }
 
 fn unpack_bytes(bytes: [u8]) -> List<u8> {
   Fs.files["archive"] = copy bytes
-  var source = archive.open(io.reader("archive")), written = List<u8>()
+  var source = Chain(archive.open(io.reader("archive")), []), written = List<u8>()
   unpack(edit source, text => written.extend(text))
   written
 }
