@@ -7,7 +7,7 @@ import ./ascii_grid
 import ./chain { BadBase, Base, Chain }
 import ./grid { Grid, Length, NoData }
 import ./grid_file
-import ./input { Changed, Input }
+import ./input { Changed, Input, is_base_harmed_by }
 import ./interruption { Interrupted }
 import ./packing
 
@@ -35,12 +35,13 @@ data PackOptions {
 
 Command is cli.Cli
 
-type SameFile {}
+type SameFile = input | base
 
-// Opens the input, unless the output would replace it. No path means standard output.
-fn open_input(from: cli.FileOrDash, output: Path?) -> Input {
+// Opens the input, unless the output would replace it or a base. No path means standard output.
+fn open_input(from: cli.FileOrDash, bases: [Path], output: Path?) -> Input {
   input = Input.open(from.path())
-  if input.is_harmed_by(output) { fail SameFile {} }
+  if input.is_harmed_by(output) { fail SameFile.input }
+  if bases.any(base => is_base_harmed_by(base, output)) { fail SameFile.base }
   input
 }
 
@@ -54,7 +55,7 @@ fn open_grid(take input: io.Reader, options: PackOptions) -> grid_file.Reader {
 
 fn pack(from: cli.FileOrDash, to: cli.FileOrDash, options: PackOptions) {
   bases = options.base.map(file => file.path())
-  input = open_input(from, to.path())
+  input = open_input(from, bases, to.path())
   pack_input(input, to, options, bases) catch failure {
     // A change may first show as a bad grid, or as `busy`, which means that a read fell short.
     if failure is ascii_grid.BadHeader(_) | grid_file.BadGrid(_) | io.Error { reason: :busy, .. } {
@@ -84,14 +85,14 @@ fn pack_input(input: Input, to: cli.FileOrDash, options: PackOptions, bases: [Pa
 
 fn unpack(from: cli.FileOrDash, to: cli.FileOrDash, options: BaseOptions) {
   bases = options.base.map(file => file.path())
-  input = open_input(from, to.path())
+  input = open_input(from, bases, to.path())
   var source = Chain(archive.open(input.reader()), bases)
   io.save_or_print(to.path(), add => packing.unpack(edit source, add))
 }
 
 fn check(from: cli.FileOrDash, options: BaseOptions) {
   bases = options.base.map(file => file.path())
-  input = open_input(from, none)
+  input = open_input(from, bases, none)
   var source = Chain(archive.open(input.reader()), bases)
   packing.check(edit source)
   io.write_stdout("ok: {source.grid().columns} x {source.grid().rows} cells\n")
@@ -113,7 +114,8 @@ fn run_and_report(command: Command) -> u8 {
       archive.Damaged(problem) => io.report(1, "uphill: {problem}")
       BadBase(problem) => io.report(1, "uphill: {problem}")
       Interrupted(_) => io.report(2, "uphill: interrupted")
-      SameFile(_) => io.report(2, "uphill: the output would replace the input")
+      SameFile(:input) => io.report(2, "uphill: the output would replace the input")
+      SameFile(:base) => io.report(2, "uphill: the output would replace a base")
       Changed(file) => {
         io.report(2, "uphill: {quoted_line(file.name)}: it changed while it was being packed")
       }

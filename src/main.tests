@@ -215,9 +215,16 @@ test "mistakes on the command line exit with 2" with scenarios {
 }
 
 test "whatever fails, an output is the old file or the whole new one" with scenarios {
-  command = each(pack_small, "unpack packed out")
+  command = each(
+    pack_small,
+    "unpack packed out",
+    "pack small.raw out --columns 4 --rows 5 --base packed",
+    "unpack based out --base packed",
+  )
+
   with_tool(() => {
     expect run_command("pack small.raw packed --columns 4 --rows 5").exit_code == 0
+    expect run_command("pack small.raw based --columns 4 --rows 5 --base packed").exit_code == 0
     write_file("out", "old")
     check_all_or_nothing(command)
   })
@@ -443,6 +450,21 @@ test "a base that isn't needed is ignored, whatever it is" with scenarios {
     expect bytes_of("out") == bytes_of("2026.tpu")
     expect run_command("check out --base nowhere")
       == refused(2, "\"nowhere\": no such file or folder")
+  })
+}
+
+test "an output never replaces a base, even one that's ignored" with scenarios {
+  with_three_years(() => {
+    write_file("spare", "old")
+    for base in ["spare", "2025.tpu", "2026.tpu"] {
+      before = bytes_of(base)
+      for command in ["pack -", "unpack 2027.tpu"] {
+        expect run_command("{command} ./{base} --base spare {both_bases}", input: survey_2027)
+          == refused(2, "the output would replace a base")
+      }
+
+      expect bytes_of(base) == before
+    }
   })
 }
 

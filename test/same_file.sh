@@ -1,10 +1,11 @@
 #!/bin/sh
 # However a shell leads a command to its input and its output, it's refused just when they're the
-# same file, and the input is never changed.
+# same file, and the input is never changed. The same goes for a base.
 set -eu
 
 printf 'ncols 2\nnrows 1\n1 2\n' > grid
 "$PROGRAM" pack grid archive 2> /dev/null
+"$PROGRAM" pack grid based --base archive 2> /dev/null
 ln -s in in.symbolic
 ln -s other other.symbolic
 
@@ -64,6 +65,15 @@ try_all() {
   try_all pack grid "$ways_out"
   try_all unpack archive "$ways_out"
   try_all check archive "$ways_to_print"
+
+  # Now `in` is a base, first one that's needed and then one that's ignored.
+  for bases in '--base in' '--base in.symbolic --base archive' '--base in.hard --base archive'; do
+    ways_in="grid $bases"
+    try_all pack archive "$ways_out"
+    ways_in="based $bases"
+    try_all unpack archive "$ways_out"
+    try_all check archive "$ways_to_print"
+  done
 } > failures
 
 cat failures
