@@ -6,7 +6,8 @@ import server/scenarios {
   CommandResult, check_all_or_nothing, read_file_bytes, run_command, write_file,
 }
 import ./raw_grid
-import ./terrain { hole, tile_of, valley }
+import ./terrain { hole, resurveyed, rugged, tile_of, valley }
+import ./tile { Tile }
 import ./tile_codec
 
 const small_raw = valley(5, 4).bytes()
@@ -127,8 +128,8 @@ test "the report compares the archive's real size with row order's" with scenari
 }
 
 // Returns each tile's order and stream, from a raw grid's archive.
-fn records_of(bytes: [u8]) -> List<(u8, List<u8>)> {
-  var records = List<(u8, List<u8>)>(), at = 23
+fn records_of(bytes: [u8], header_size: Size = 23) -> List<(u8, List<u8>)> {
+  var records = List<(u8, List<u8>)>(), at = header_size
   while at < bytes.size {
     end = at + 9 + bytes.load_le32(at + 1)
     records.push((bytes[at], copy bytes[at + 9..end]))
@@ -136,6 +137,15 @@ fn records_of(bytes: [u8]) -> List<(u8, List<u8>)> {
   }
 
   records
+}
+
+// Joins two tiles by two into a raw grid.
+fn grid_of_four(tiles: [Tile]) -> List<u8> {
+  columns = 256 + tiles[3].frame.columns
+  raw_grid.to_bytes(List.filled_by(columns * (256 + tiles[3].frame.rows), at => {
+    (x, y) = (at % columns, at / columns)
+    tiles[2 * (y / 256) + x / 256].row(y % 256)[x % 256]
+  }))
 }
 
 test "each tile of an archive is in its smaller order, and the report adds them up" with scenarios {
@@ -147,11 +157,6 @@ test "each tile of an archive is in its smaller order, and the report adds them 
     valley(100, 100),
   ]
 
-  cells = List.filled_by(356 * 356, at => {
-    (x, y) = (at % 356, at / 356)
-    tiles[2 * (y / 256) + x / 256].row(y % 256)[x % 256]
-  })
-
   var expected = List<(u8, List<u8>)>(), size_by_rows = 23
   for tile in tiles {
     (by_rows, by_flood) = (tile_codec.encode(tile, :rows), tile_codec.encode(tile, :flood))
@@ -161,7 +166,7 @@ test "each tile of an archive is in its smaller order, and the report adds them 
 
   expect expected.map(record => record.0) == [1, 0, 0, 1]
   with_tool(() => {
-    write_file("in", raw_grid.to_bytes(cells))
+    write_file("in", grid_of_four(tiles))
     report = run_command("pack in out --columns 356 --rows 356 --no-data -9999").stderr
     bytes = read_file_bytes("out") else panic("it was just packed")
     expect records_of(bytes) == expected
@@ -370,8 +375,8 @@ fn bytes_of(name: Str) -> List<u8> { read_file_bytes(name) else panic("it was ju
 fn with_three_years(scene: fn()) {
   with_tool(() => {
     expect pack_ok("2025.tpu", survey_2025).contains("2 missing")
-    _ = pack_ok("2026.tpu --base 2025.tpu", survey_2026)
-    _ = pack_ok("2027.tpu {both_bases}", survey_2027)
+    expect pack_ok("2026.tpu --base 2025.tpu", survey_2026).contains("alone")
+    expect pack_ok("2027.tpu {both_bases}", survey_2027).contains("from the base")
     scene()
   })
 }
@@ -510,5 +515,31 @@ test "every kept archive can serve as a base" with scenarios {
     _ = pack_ok("out --base kept{options}", bytes_of("grid"))
     expect run_command("unpack out back --base kept") == CommandResult {}
     expect bytes_of("back") == bytes_of("grid") and bytes_of("out").size < kept.size / 2
+  })
+}
+
+test "each tile uses the base only if that's smaller, and the report adds them up" with scenarios {
+  // The first is the same as its base, the second has changed, and the others have poor ones.
+  before = [rugged(256, 256), valley(100, 256), rugged(256, 100), rugged(100, 100)]
+  plane = tile_of(256, 100, (x, y) => 700 * x - 300 * y)
+  tiles = [before[0], resurveyed(before[1]), plane, valley(100, 100)]
+  raw = "--columns 356 --rows 356 --no-data -9999"
+  size_by_rows = 23 + 6 + 36 + tiles.sum(tile => 9 + tile_codec.encode(tile, :rows).size)
+  with_tool(() => {
+    _ = pack_ok("base {raw}", grid_of_four(before))
+    _ = pack_ok("alone {raw}", grid_of_four(tiles))
+    report = pack_ok("out {raw} --base base", grid_of_four(tiles)).lines().map(line => "{line}")
+    (bytes, alone) = (bytes_of("out"), bytes_of("alone"))
+    records = records_of(bytes[..bytes.size - 36], 23 + 6)
+    expect records.map(record => record.0) == [2, 3, 0, 1]
+    expect 9 + records[0].1.size <= 32 and records[2..] == records_of(alone)[2..]
+
+    expect report.size == 6 and report[1] == "tiles      4, 2 in flood order, 2 from the base"
+    expect report[2].starts_with("row order  {size_by_rows.with_commas()} bytes")
+    expect report[3].starts_with("packed     {bytes.size.with_commas()} bytes")
+    expect report[4].starts_with("saved      {(size_by_rows - bytes.size).with_commas()} bytes")
+    expect report[5].starts_with("alone      {alone.size.with_commas()} bytes")
+    expect run_command("unpack out back --base base") == CommandResult {}
+    expect bytes_of("back") == grid_of_four(tiles)
   })
 }
