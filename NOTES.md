@@ -34,5 +34,5 @@ None.
 - A damaged archive is refused whole. Its good tiles aren't salvaged. Damage that changes no cell, as in a stream's last few bits, isn't noticed.
 - An archive that's packed with a base needs it even if no tile uses it, and every cell of the base is compared.
 - A base that isn't needed is never opened, so it may be damaged or not exist. One that's needed and named, but can't be opened, is exit code 2 like any other file. Exit code 1 for a missing base means that too few were named.
-- Bases are tested as they're read, so a pipe may get some rows before one is refused. Those rows are right. If a base is both wrong and damaged, it's called damaged.
+- Bases are tested as they're read, so a pipe may get some rows before one is refused. Those rows are right. If a base has the wrong cells and is damaged too, it's called damaged.
 - A base is read once, from start to end, so it may be a named pipe.
