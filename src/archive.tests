@@ -206,3 +206,13 @@ test "a tile can't use a base that its archive doesn't have" {
 test "a release from before bases can't take an archive that needs one for whole" {
   expect header_of(sample_grid, sample_name).starts_with("TPU2")
 }
+
+// The first tile's holes are coded by how they differ from its base's, and the second's outright.
+test "the format of a tile that uses its base hasn't changed" {
+  pairs = [(resurveyed(valley(96, 96)), valley(96, 96)), (valley(40, 40), rugged(40, 40))]
+  checksums = Order.all.map(order => {
+    crc.crc32(0, pairs.flat_map(((tile, base)) => tile_codec.encode(tile, order, base)))
+  })
+
+  expect checksums == [2_863_441_721, 4_078_287_572]
+}

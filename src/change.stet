@@ -6,7 +6,7 @@
 //
 // The number that stands for a hole in the base mustn't matter, since it may be packed again with
 // another.
-import ./canvas { Canvas, Mask, area, cell_at, empty_mask }
+import ./canvas { Canvas, Mask, Position, area, cell_at, cell_of, empty_mask }
 import ./holes
 import ./range_coder { Encoder }
 import ./survey { Survey }
@@ -25,7 +25,17 @@ pub fn Change.blank() -> Change {
   Change { is_relative: false, outline: blank, old_ground: blank, new_ground: blank }
 }
 
+pub spec fn Change.is_surveyed(self, base: Survey, at: Position) -> Bool {
+  @outline.surveyed[at] != (@is_relative and base.surveyed[at])
+}
+
 pub fn Change.of(survey: Survey, base: Survey, frame: Frame) -> Change {
+  claim every at in 0..area {
+    result.is_surveyed(base, at) == survey.surveyed[at]
+      and base.heights[at] +% result.old_ground.heights[at] == survey.heights[at]
+      and result.new_ground.heights[at] == survey.heights[at]
+  }
+
   flips = survey.with_mask(flipped(survey.surveyed, base))
   is_relative = outline_size(flips, frame) <= outline_size(survey, frame)
   (in_base, not_in_base) = split(survey.surveyed, base)
@@ -45,6 +55,8 @@ fn outline_size(outline: Survey, frame: Frame) -> Size {
 
 // Returns the cells where a mask differs from the base's. Doing it twice gives the mask back.
 pub fn flipped(mask: Mask, base: Survey) -> Mask {
+  claim every at in 0..area { result[at] == (mask[at] != base.surveyed[at]) }
+
   var flips = empty_mask()
   for at in 0..area { flips[at] = mask[at] != base.surveyed[at] }
   flips
@@ -52,6 +64,11 @@ pub fn flipped(mask: Mask, base: Survey) -> Mask {
 
 // Returns the masks of the old ground and the new.
 pub fn split(surveyed: Mask, base: Survey) -> (Mask, Mask) {
+  claim every at in 0..area {
+    result.0[at] == (surveyed[at] and base.surveyed[at])
+      and result.1[at] == (surveyed[at] and not base.surveyed[at])
+  }
+
   var in_base = empty_mask(), not_in_base = empty_mask()
   for at in 0..area {
     in_base[at] = surveyed[at] and base.surveyed[at]
@@ -61,11 +78,48 @@ pub fn split(surveyed: Mask, base: Survey) -> (Mask, Mask) {
   (in_base, not_in_base)
 }
 
+// What the grid's file has for a cell.
+pub spec fn value_at(old_ground: Canvas, new_ground: Canvas, base: Survey, cell: Int) -> i32? {
+  if 0 <= cell < area and old_ground.surveyed[cell] {
+    base.heights[cell] +% old_ground.heights[cell]
+  } else {
+    new_ground.value_at(cell)
+  }
+}
+
+// Whether a tile's first `count` cells have both layers, and the rest just the new ground.
+spec fn is_joined(
+  tile: Tile,
+  old_ground: Canvas,
+  new_ground: Canvas,
+  base: Survey,
+  count: Int,
+) -> Bool {
+  tile.frame == new_ground.frame and every at, value in tile.cells {
+    cell = cell_of(tile.frame, at)
+    value
+      == if at < count {
+        value_at(old_ground, new_ground, base, cell)
+      } else {
+        new_ground.value_at(cell)
+      }
+  }
+}
+
 pub fn join(old_ground: Canvas, new_ground: Canvas, base: Survey) -> Tile {
+  claim result.frame == new_ground.frame
+  claim every at, value in result.cells {
+    value == value_at(old_ground, new_ground, base, cell_of(result.frame, at))
+  }
+
   frame = new_ground.frame
   var tile = new_ground.tile()
   for row in 0..frame.rows {
+    invariant is_joined(tile, old_ground, new_ground, base, row * frame.columns)
+
     for column in 0..frame.columns {
+      invariant is_joined(tile, old_ground, new_ground, base, row * frame.columns + column)
+
       cell = cell_at(column, row)
       if old_ground.surveyed[cell] {
         tile.cells[row * frame.columns + column] = base.heights[cell] +% old_ground.heights[cell]

@@ -328,9 +328,9 @@ const kept_shaft: [u8] = embed "../test/kept/shaft.tpu"
 // A raw grid in row order, with jumps of every width, and 0 for its holes.
 const kept_extremes: [u8] = embed "../test/kept/extremes.tpu"
 
-fn expect_to_unpack(kept: [u8], size: Size, checksum: u32) {
+fn expect_to_unpack(kept: [u8], size: Size, checksum: u32, options: Str = "") {
   write_file("kept", kept)
-  expect run_command("unpack kept back") == CommandResult {}
+  expect run_command("unpack kept back{options}") == CommandResult {}
   restored = read_file_bytes("back") else panic("it was just unpacked")
   expect (restored.size, crc.crc32(0, restored)) == (size, checksum)
 }
@@ -349,6 +349,17 @@ const kept_marked: [u8] = embed "../test/kept/marked.tpu"
 
 test "the first archive with a marker still unpacks" with scenarios {
   with_tool(() => expect_to_unpack(kept_marked, 2_527, 0x604F1405))
+}
+
+// The first release with bases packed this against kept_river, and it mustn't be packed again.
+// Holes have come and gone. Three tiles use the base, in both orders, and one doesn't.
+const kept_silted: [u8] = embed "../test/kept/silted.tpu"
+
+test "the first archive with a base still unpacks" with scenarios {
+  with_tool(() => {
+    write_file("river", kept_river)
+    expect_to_unpack(kept_silted, 407_039, 0x811496E8, " --base river")
+  })
 }
 
 const survey_2025 = "ncols 4\nnrows 3\ncellsize 0.5\nNODATA_value -9999\n"

@@ -2,7 +2,7 @@
 //
 // Unpacking has only a blank one. So what's here may be handed to a Coder, which ignores it when
 // unpacking, but it mustn't steer anything.
-import ./canvas { Canvas, Cell, Mask, area, cell_at, cell_of, empty_mask, stride }
+import ./canvas { Canvas, Cell, Mask, area, cell_at, cell_of, empty_mask, stays_inside, stride }
 import ./tile { Tile }
 
 pub type Survey { pub readonly heights: Box<[i32; area]>, pub readonly surveyed: Mask }
@@ -22,7 +22,7 @@ pub spec fn Survey.holds(self, tile: Tile, count: Int, end: Int) -> Bool {
 }
 
 pub fn Survey.of(tile: Tile) -> Survey {
-  claim result.holds(tile, tile.cells.size, area)
+  claim result.holds(tile, tile.cells.size, area), stays_inside(result.surveyed, tile.frame)
 
   var survey = Survey.blank()
   for row in 0..tile.frame.rows {
@@ -44,6 +44,8 @@ pub fn Survey.with_mask(self, take surveyed: Mask) -> Survey {
 
 // The subtraction wraps, so that the difference between any two heights fits.
 pub fn Survey.minus(self, base: Survey) -> Survey {
+  claim every at in 0..area { result.heights[at] == @heights[at] -% base.heights[at] }
+
   var heights = Box.of([i32(0); area])
   for at in 0..area { heights[at] = @heights[at] -% base.heights[at] }
   Survey { heights, surveyed: @surveyed }

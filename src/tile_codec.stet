@@ -1,11 +1,11 @@
 // Packs and unpacks one tile: first its holes, and then its heights, in one range-coded stream.
-import ./canvas { Canvas, Mask, area, cell_of }
+import ./canvas { Canvas, Mask, area, cell_of, is_inside, stays_inside }
 import ./change { Change }
 import ./flood_order
 import ./holes
-import ./lockstep { Pair }
+import ./lockstep { Pair, bit_agrees, bit_coded }
 import ./odds { BitOdds }
-import ./range_coder { Coder, Decoder, Encoder }
+import ./range_coder { Coder, Decoder, Encoder, goes_on_from }
 import ./row_order
 import ./survey { Survey }
 import ./tile { Frame, Tile }
@@ -36,6 +36,19 @@ fn code_change<C: Coder>(
   frame: Frame,
   order: Order,
 ) -> (Canvas, Canvas) {
+  proved require stays_inside(base.surveyed, frame)
+  claim result.1.frame == frame
+  claim if coder.is_writing() {
+    layers.old_ground.is_drawn_on(result.0, area)
+      and layers.new_ground.is_drawn_on(result.1, area)
+      and every at in 0..area {
+        if is_inside(frame, at) {
+          result.0.surveyed[at] == (layers.is_surveyed(base, at) and base.surveyed[at])
+            and result.1.surveyed[at] == (layers.is_surveyed(base, at) and not base.surveyed[at])
+        }
+      }
+  }
+
   var odds = BitOdds()
   is_relative = coder.bit(edit odds, layers.is_relative)
   outline = holes.code(edit coder, layers.outline, frame)
@@ -53,6 +66,11 @@ fn code_heights<C: Coder>(
   frame: Frame,
   order: Order,
 ) -> Canvas {
+  proved require stays_inside(surveyed, frame)
+  claim goes_on_from(coder, old coder)
+  claim result.frame == frame, result.surveyed == old surveyed
+  claim if coder.is_writing() { survey.is_drawn_on(result, area) }
+
   var canvas = Canvas(frame, surveyed)
   match order {
     :rows => row_order.code(edit coder, edit canvas, survey)
@@ -87,7 +105,7 @@ pub fn pack(tile: Tile, base: Tile? = none) -> Packed {
 
   // What's kept unpacks to the same tile.
   claim decode(result.stream, result.order, tile.frame, used) == tile by {
-    every_cell_is_restored(tile, result.order)
+    every_cell_is_restored(tile, result.order, used)
   }
 
   survey = Survey.of(tile)
@@ -148,11 +166,18 @@ pub fn decode(bytes: [u8], order: Order, frame: Frame, base: Tile? = none) -> Ti
   change.join(old_ground, new_ground, before)
 }
 
-// Every height and every hole is restored exactly, in either order.
-pub proof fn every_cell_is_restored(tile: Tile, order: Order) {
-  claim decode(encode(tile, order), order, tile.frame) == tile
+// Every height and every hole is restored exactly, in either order, alone or from any base.
+pub proof fn every_cell_is_restored(tile: Tile, order: Order, base: Tile?) {
+  require suits(base, tile.frame)
+  claim decode(encode(tile, order, base), order, tile.frame, base) == tile
 
-  stream = encode(tile, order)
+  stream = encode(tile, order, base)
   pair = Pair { encoder: Encoder(), decoder: Decoder(stream), stream }
-  reads_back(pair, Survey.of(tile), Survey.blank(), tile.frame, order)
+  if base is some(earlier) {
+    before = Survey.of(earlier)
+    layers = Change.of(Survey.of(tile), before, tile.frame)
+    change_reads_back(pair, layers, Change.blank(), before, tile.frame, order)
+  } else {
+    reads_back(pair, Survey.of(tile), Survey.blank(), tile.frame, order)
+  }
 }
