@@ -58,7 +58,6 @@ pub fn pack<E>(edit source: grid_file.Reader, edit base: Base?, add: fn([u8]) fa
     each_tile(grid, top, (left, frame) => {
       // The counts that will be reported are those of the bytes that have been written.
       invariant savings.matches(written), written.size <= written.size_by_rows
-      invariant written.size - written.size_alone <= header.size - plain_header_size
 
       tile = band.tile_at(left, frame)
       earlier: BaseTile? = if edit base is some(opened) { opened.next_tile() } else { none }

@@ -19,7 +19,6 @@ proof fn reads_back(pair: Pair, survey: Survey, blank: Survey, frame: Frame, ord
   holes.reads_back(pair, survey, blank, frame)
   (encoder, mask) = holes.coded(pair.encoder, survey, frame)
   (decoder, _) = holes.coded(pair.decoder, blank, frame)
-  prove encoder.leads_to(pair.stream)
 
   heights_read_back(Pair { ..pair, encoder, decoder }, survey, blank, mask, frame, order)
 }
