@@ -1,6 +1,6 @@
 # Terrain Packed Uphill
 
-`uphill` packs grids of heights in whole millimeters, without loss. It visits cells in the order that rising water would, and predicts each from the slope that it has already seen. Flat water and unsurveyed holes cost almost nothing. Each tile of 256 x 256 cells is also packed in plain row order, and the smaller result is kept.
+`uphill` packs grids of heights in whole millimeters, without loss. It visits cells in the order that rising water would, and predicts each from the slope that it has already seen. Flat water and unsurveyed holes cost almost nothing. Each tile of 256 x 256 cells is also packed in plain row order, and the smaller result is kept. A survey can be packed against last year's, and then pays only for what has changed.
 
 ## Try it
 
@@ -24,9 +24,47 @@ A grid is an ESRI ASCII grid, or raw little-endian signed 32-bit numbers, for wh
 
     head -c 24000 /dev/zero | ./uphill pack - flat.tpu --columns 100 --rows 60 --no-data -9999
 
-`check` unpacks every tile and tests it, but writes nothing. It shows that the archive is intact, and doesn't look at the original, so unpack and compare as above before you delete one. The exit code is 1 for a bad grid or a damaged archive, and 2 for a wrong command line, a file that can't be read or written, or a grid that changes while it's being packed.
+`check` unpacks every tile and tests it, but writes nothing. It shows that the archive is intact, and doesn't look at the original, so unpack and compare as above before you delete one. The exit code is 1 for a bad grid, a damaged archive, or a base that's wrong, damaged or not given. It's 2 for a wrong command line, a file that can't be read or written, or a grid that changes while it's being packed.
 
 A text grid need not end with a line break, so **a file that's cut off inside its very last number can't be told from a whole one.** 45420 would be packed as 454, and a hole written as `-3.4e+38` could be packed as the height -3.
+
+## Year after year
+
+An earlier archive of the same ground can serve as a *base*. Pack the first year by itself, and each later one with all the years that it rests on, oldest first:
+
+    uphill pack 2025.asc 2025.tpu
+    uphill pack 2026.asc 2026.tpu --base 2025.tpu
+    uphill pack 2027.asc 2027.tpu --base 2025.tpu --base 2026.tpu
+    uphill check 2027.tpu --base 2025.tpu --base 2026.tpu
+    uphill unpack 2027.tpu restored.asc --base 2025.tpu --base 2026.tpu
+
+**Losing or overwriting a base loses every year that rests on it.** Without 2025.tpu, neither 2026 nor 2027 can be unpacked. An output never replaces a file that's given with `--base`, but `uphill` can't tell that any other archive is a base. So keep them together, and back them up together.
+
+The last `--base` is the base. If that needs a base, it's the one before, and so on. There can be 50, and any that aren't needed are ignored. A base has to have the grid's columns and rows, and cells are matched by row and column, so the surveys should start at the same corner. Either grid may be text or raw, they may mark holes differently, and holes may come and go.
+
+This is the report for the demo's survey, with a fifth of its rows changed:
+
+    cells      800 x 600, 11,440 missing
+    tiles      12, 0 in flood order, 12 from the base
+    row order  369,067 bytes, 6.15 bits a cell
+    packed     40,471 bytes, 0.67 bits a cell
+    saved      328,596 bytes, 89.0%
+    alone      335,305 bytes, 5.59 bits a cell
+
+`row order` is this archive's size with every tile alone in plain row order, and `alone` is the size of the archive that `pack` would write without a base. A tile uses the base only if that's smaller. If none does, the archive is 38 bytes and the base's name larger than `alone`, and still needs its base.
+
+If a base isn't given, the message has the name that it had at packing. One with any other height or hole is refused as a `wrong base`, and a damaged one as `damaged`. A release from before bases says that an archive which needs one isn't an uphill archive. Unpack it with this one.
+
+### Retiring old years
+
+A base is known by its heights and holes alone, so it may be renamed or packed again. To do without 2025, pack 2026 by itself, and check that the later years accept it before you remove anything:
+
+    uphill unpack 2026.tpu 2026.asc --base 2025.tpu &&
+      uphill pack 2026.asc alone.tpu &&
+      uphill check 2027.tpu --base alone.tpu &&
+      mv alone.tpu 2026.tpu
+
+2026 and 2027 no longer need 2025.tpu. For a raw grid, give `pack` the same `--columns`, `--rows` and `--no-data` as the first time. Do this before a chain outgrows 50 bases, or sooner for speed, since each run unpacks every base that it needs.
 
 ## Floating-point exports
 
@@ -40,9 +78,11 @@ A release from before markers refuses such an archive, and says that its header 
 
 ## Memory and speed
 
-Only one tile is in memory. The 256 rows that it belongs to wait in a scratch file in `$TMPDIR`, which takes 1 KB for each column. If your /tmp is held in memory, point `TMPDIR` at a disk.
+Only one tile is in memory, and one from each base. The 256 rows that it belongs to wait in a scratch file in `$TMPDIR`, which takes 1 KB for each column. If your /tmp is held in memory, point `TMPDIR` at a disk.
 
 On one core, a grid of 1,001,472 x 512 cells took 57 s to pack and 49 s to unpack. A run takes about 10 MB of memory, even for noise.
+
+With one base, a grid of 400,000 x 512 took 68 s to pack, against 29 s alone, and 35 s to unpack. With 50 bases of noise, a run took 32 MB.
 
 ## How it works
 
@@ -53,7 +93,9 @@ On one core, a grid of 1,001,472 x 512 cells took 57 s to pack and 49 s to unpac
 | A cell beside flat water takes one adaptive bit | water.stet |
 | Any other is predicted from up to 12 known neighbors | slope.stet, kriging.stet |
 | The error is range-coded, at a scale set by the errors around it | residuals.stet, range_coder.stet |
-| The smaller order goes in the archive, with a checksum of its cells | tile_codec.stet, archive.stet |
+| With a base, the tile's change in height is coded in the same ways | change.stet |
+| The smallest goes in the archive, with a checksum of its cells | tile_codec.stet, archive.stet |
+| Bases are read beside the archive, and known by a SHA-256 of their heights and holes | chain.stet, fingerprint.stet |
 
 Packing and unpacking run the same code, with an encoder or a decoder passed in. Both predict from a canvas that holds only the heights coded so far (canvas.stet). The rest wait apart from it (survey.stet).
 
@@ -65,27 +107,32 @@ Row order differs in its order and in its predictor, which is the usual left + a
 
 The claims stand beside the code that's named here, and the longer lemmas are in src/proofs/. None of them covers running out of memory.
 
-- **Any tile unpacks to exactly the heights and holes that were packed,** in either order (`every_cell_is_restored`). That takes in the range coder, residuals of every size, water and the mask of holes. It's why `pack` doesn't spend time decoding what it wrote. The proof stops at the tile: cutting a grid into tiles and joining them again is only tested.
+- **Any tile unpacks to exactly the heights and holes that were packed,** in either order, and alone or from any base's tile, however far apart they are (`every_cell_is_restored`). That takes in the range coder, residuals of every size, water and the mask of holes. It's why `pack` doesn't spend time decoding what it wrote. The proof stops at the tile: cutting a grid into tiles, finding the base's tile for each and joining them again are only tested.
 - **Unpacking visits cells in the order that packing did,** ties included. After each cell, the two have the same heights, odds and queues, so packing is never steered by a height that unpacking lacks (`cells_agree`).
 - **The flood codes each surveyed cell once, and no hole** (flood_order.stet). Each time it turns to a new cell to spread from, that's a lowest one of the known cells that touch an unknown one (`Flood.next`). Its queues give out the lowest cell, and the oldest of equals (`Frontier.take_lowest`).
 - **Packing or unpacking a tile always ends, and never crashes,** whatever the heights or the damage to its stream (`encode`, `decode`).
 - **A tile's record reads back.** An intact one is never called damaged, and gives its tile. No tile is returned unless it matches the checksum in the file (`Writer.record`, `Reader.next_tile`). This supposes that the file doesn't change while it's read.
-- **Each tile of an archive is in flood order exactly when that's strictly smaller,** so an archive is never larger than row order's. The report's counts of tiles and bytes are those of the header and the records that were made (`packing.pack`). Saving those bytes, printing the report and its count of holes are only tested.
+- **Each tile of an archive uses the base exactly when that's strictly smaller, and likewise flood order.** So an archive is never larger than row order's, and a base adds at most 64 bytes and its name. The report's counts of tiles and bytes are those of the header and the records that were made (`packing.pack`). Saving those bytes, printing the report, its count of holes, and that `alone` is the size of a real run without the base are only tested.
+- **Two tiles put the same bytes into a base's fingerprint exactly when they have the same heights and holes,** however the holes are marked (`only_heights_and_holes_count`). Digesting every tile and comparing the result are only tested.
 - **A height reads back from the number that's written for it,** as text or as raw bytes, and a number in text is never rounded or cut down to fit (ascii_grid.stet, raw_grid.stet). Splitting a file into its numbers is only tested.
 - **With a marker, a word is read as a hole exactly when it's spelled as one,** and a height never is (`Marker.read`). Each hole and each height reads back from the word that's written for it (`word_reads_back`, `ascii_grid.Writer.write`). Which values count as markers, and finding the marker in a grid's header or an archive's, are only tested.
 
 **Checked on every run**
 - A tile's cells have to match a CRC-32 of the original cells before they're written. The checksums are chained, so a tile that's missing or out of place is caught too. Random damage has about one chance in four billion of passing.
+- A base's fingerprint has to match the one in the archive. The fingerprint so far also goes into each tile's checksum, so a wrong base is caught at its first wrong tile, with those same odds, before that tile's cells are written.
 - Each piece of an archive is written only if the grid's file still has the size and time that it was opened with.
 - A tile's stream is no longer than a reader will accept, which is 768 KB. None should ever be, and `pack` would stop sooner than write one.
 
 **Only tested**
 - That whole files are restored: their headers, the archive's header, and the tiles' way through the scratch file.
 - The flood's exact order: that it starts at the lowest cell, which cells count as touching, and the order in which they join the queues. It's compared with a plain flood on generated tiles of up to 48 x 48, and on four full ones.
-- That old archives still unpack. Three from the first release and one with a marker are kept in test/kept/, and mustn't ever be packed again. The proofs only show that today's packing and unpacking agree with each other.
+- That old archives still unpack. Three from the first release, one with a marker and one with a base are kept in test/kept/, and mustn't ever be packed again. The proofs only show that today's packing and unpacking agree with each other.
 - That holes cost the same with a marker as with a number, and that a marker's archive has a header that earlier releases refuse.
-- That memory doesn't grow with a grid's width or height, for all three commands (test/memory.sh, which needs GNU time).
+- That a missing, wrong or damaged base is refused and named, wherever it is in a chain, and that a pipe gets no wrong heights meanwhile.
+- That a base may be packed again with other marks for its holes, and that old archives can serve as bases.
+- That a tile which is the same as its base's takes at most 32 bytes (it takes 9), and that changed ground packs about as small as its plain difference.
+- That memory doesn't grow with a grid's width or height, for all three commands (test/memory.sh and test/memory_with_bases.sh, which need GNU time).
 - That an archive with a flipped bit, or cut short, never gives wrong heights or a crash.
 - That a failure, a signal or a power cut leaves the old output or the whole new one, and that a refused grid never leaves a whole archive in a pipe.
-- That an output never replaces its input, by any name or redirection (test/same_file.sh).
+- That an output never replaces its input or a base, by any name or redirection (test/same_file.sh).
 - That an input which is written over during a run never gives a mixture of the old and the new, and that `pack` then says that it changed.

@@ -1,4 +1,4 @@
-// A tile is the piece of a grid that's coded by itself, and all of it that's ever in memory.
+// A tile is the piece of a grid that's coded in one stream, and all of it that's ever in memory.
 import ./raw_grid
 
 pub const max_side = 256
