@@ -1,7 +1,8 @@
 # Notes
 
 ## Open questions
-None.
+- What should `unpack --no-data N` do if a height is N? The ticket has heights written as they are, but that one would then be a hole, against rule 1. So it's refused, as described below. That goes for a raw grid that was packed without `--no-data` too, since whatever reads it will take N for a hole.
+- A text grid without a `NODATA_value` line comes out as it does without the option, as the ticket says, even if a height is N. Nothing in that file calls N a hole, but a tool that assumes so would misread it. Should it be refused too?
 
 ## Rules that must always hold
 1. Every height and every missing cell is restored exactly. A hole never comes back as a height, nor a height as a hole.
@@ -13,17 +14,20 @@ None.
 7. Every archive that's been written so far unpacks as it did, and can serve as a base.
 8. A wrong, missing or damaged base is refused, and never gives wrong heights.
 9. With its bases, an archive restores every height and every missing cell exactly, however far they are from the base's.
+10. With `unpack --no-data`, every missing cell comes out as that number, and a text grid's header agrees.
 
 ## Other rules
 - Plain row order predicts left + above - above left. It gets the same range coder, and the same treatment of water and holes, as flood order does.
 - A height is a signed 32-bit number, which is about 2,147 km either way. One that doesn't fit, or has a fraction, is refused and never rounded. `41400.0` is accepted.
 - A grid has from 1 to 2,147,483,647 columns, and likewise rows. A file with too few or too many cells is refused.
-- A cell is missing if it equals the header's `NODATA_value`, or `--no-data`. Without one, every cell is a height, and is still restored exactly.
+- A cell is missing if it equals the header's `NODATA_value`, or `pack`'s `--no-data`. Without one, every cell is a height, and is still restored exactly.
 - A `NODATA_value` that isn't a height may be a marker, of at most 64 characters: any other decimal number, `nan` or `inf`. A number is digits, then perhaps a point with or without digits, then perhaps `e` and digits. A marker and its exponent may each have a sign, and letters may be in either case. Any other value is refused with exit code 1, and the message says what's allowed.
 - In a grid with a marker, a cell is missing when it's spelled as the marker is, ignoring letter case. For `nan` alone, the sign is ignored too. Every other cell has to be a height other than -2147483648, or the grid is refused with that cell's row and column, and exit code 1.
 - A release from before markers refuses an archive that has one. A grid without one gives the same archive as it did then.
 - A text grid need not end with a line break.
-- A text grid's header is restored byte for byte, and has to be under 64 KiB. Its cells come back as plain whole numbers with one space between them, a row to a line, and with the header's line ending. If it has a marker, its missing cells come back spelled exactly as in the header.
+- A text grid's header has to be under 64 KiB to be packed. Without `unpack --no-data`, it's restored byte for byte. Its cells come back as plain whole numbers with one space between them, a row to a line, and with the header's line ending. If it has a marker, its missing cells come back spelled exactly as in the header.
+- `unpack --no-data` takes a whole number that fits in 32 bits, and anything else is exit code 2. In a text grid's header, only the value on the `NODATA_value` line changes, to a plain whole number, even if that takes the header past 64 KiB. A text grid without that line ignores the option.
+- If any other grid has a height that equals that number, `unpack` refuses with exit code 1, even if no cell is missing. The message has the row and column of the first such height in the first tile that has one. A pipe may have had the header and some earlier rows by then.
 - The flood spreads to all eight touching cells. Of equal cells, it spreads first from the one that it reached first. It doesn't cross holes, and starts again at the first cell in row order that they cut off.
 - If both orders come to the same size, the tile uses row order. If it's the same size with the base as alone, it's packed alone.
 - In a tile that uses the base, cells that the base has too are flooded by their change in height. Those that are holes in the base come after them, and are flooded by their height.
