@@ -38,7 +38,7 @@ pub fn parse_header(start: [u8]) -> Grid {
   while rest.find('\n') is some(end) {
     line = rest[..end].trim()
     if line.words().first() is some(word) {
-      key = Key.from_name(word.utf8_lossy().lower_ascii()) else break
+      key = key_of(word) else break
       if values.has(key) { fail BadHeader.repeated(key) }
       values[key] = line[word.size..].trim()
     }
@@ -60,6 +60,8 @@ pub fn parse_header(start: [u8]) -> Grid {
 
 const byte_order_mark: [u8; 3] = [0xEF, 0xBB, 0xBF]
 
+fn key_of(word: [u8]) -> Key? { Key.from_name(word.utf8_lossy().lower_ascii()) }
+
 fn length_of(values: Map<Key, [u8]>, key: Key) -> Length {
   number = values.get(key)?.to_int() else fail BadHeader.bad_size(key)
   Length.of(number) else fail BadHeader.bad_size(key)
@@ -69,6 +71,25 @@ fn no_data_of(values: Map<Key, [u8]>) -> NoData? {
   text = try values.get(:nodata_value)
   if parse_cell(text) is some(cell) { return :number(cell) }
   :marker(Marker.of(text) else fail BadHeader.bad_no_data)
+}
+
+// Returns a header with this number as its NODATA_value, or none if it has no such line. The result
+// may be longer than `max_header_size`.
+pub fn header_with_no_data(header: [u8], number: i32) -> List<u8>? {
+  var rest = header.strip_prefix(byte_order_mark) else header
+  while rest.find('\n') is some(end) {
+    line = rest[..end].trim_start()
+    if line.words().first() is some(word) and key_of(word) == :nodata_value {
+      value_and_blanks = line[word.size..].trim_start()
+      start = header.size - rest.size + end - value_and_blanks.size
+      after = start + value_and_blanks.trim_end().size
+      return concat([header[..start], "{number}", header[after..]])
+    }
+
+    rest = rest[end + 1..]
+  }
+
+  none
 }
 
 // Some tools write whole numbers as 41400.0, so a fraction is allowed if it's all zeros.

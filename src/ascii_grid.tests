@@ -32,6 +32,31 @@ test "a header that can't be trusted is refused" {
   expect parse_header(header + "\n".repeat(70_000)) fails :too_long
 }
 
+table Blank | text: Str {
+  space     | " "
+  tab       | "\t"
+  cr        | "\r"
+  form_feed | "\u{C}"
+}
+
+fn blanks(kinds: [Blank]) -> Text { kinds.map(kind => kind.text).join("") }
+
+test "a new NODATA_value changes no other byte" (gaps: [List<Blank>; 3], gap: Blank, number: i32) {
+  // The last has the key as another line's value.
+  (above, below) = each(("", header), ("\u{FEFF}", header), ("{header}\ndx nodata_value 0\n", "\n"))
+  key = each("NODATA_value", "nodata_VALUE")
+  before = "{above}{blanks(gaps[0])}{key}{gap.text}{blanks(gaps[1])}"
+  after = "{blanks(gaps[2])}\n{below}"
+  given = before + each("0", "-9999.000", "+007", "NaN", "-3.4028234663852886e+38") + after
+  expected = "{before}{number}{after}"
+
+  expect parse_header(given).header == given.bytes
+  expect header_with_no_data(given, number) == expected.bytes
+  expect parse_header(expected) == grid_of(expected, :number(number))
+}
+
+expect header_with_no_data("{header}dx nodata_value 0\n", 7) is none
+
 test parse_cell {
   "-2147483648" => -2147483648
   "2147483647"  => 2147483647
