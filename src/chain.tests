@@ -33,7 +33,7 @@ fn pack_as(name: Str, shape: Shape, cells: [i32], bases: [Text]) {
 fn unpack_to(cells: [i32], name: Str, bases: [Text]) {
   var source = Chain(archive.open(io.reader("./{name}")), paths(bases)), sent = List<u8>()
   expected = raw_grid.to_bytes(cells)
-  packing.unpack(edit source, bytes => {
+  packing.unpack(edit source, none, bytes => {
     sent.extend(bytes)
     expect expected.starts_with(sent)
   })

@@ -10,18 +10,24 @@ import ./grid_file
 import ./input { Changed, Input, is_base_harmed_by }
 import ./interruption { Interrupted }
 import ./packing
+import ./renumbering { Clash }
 
 // Packs grids of heights in whole millimeters, without loss. A file can be -, for a pipe.
 type Command =
   // pack a grid, and report the savings
   | pack(grid: cli.FileOrDash, archive: cli.FileOrDash, PackOptions)
-  | unpack(archive: cli.FileOrDash, grid: cli.FileOrDash, BaseOptions)  // restore a grid
+  | unpack(archive: cli.FileOrDash, grid: cli.FileOrDash, UnpackOptions)  // restore a grid
   | check(archive: cli.FileOrDash, BaseOptions)  // test that an archive restores what was packed
 
 type Bases = List<cli.File> where it.size <= 50, "can be given at most 50 times"
 
 data BaseOptions {
   base: Bases,  // the archive's base. If that needs one too, give each, oldest first
+}
+
+data UnpackOptions {
+  no_data: i32?,  // write this whole number for each missing cell. It's refused if a height has it
+  base: Bases,    // the archive's base. If that needs one too, give each, oldest first
 }
 
 data PackOptions {
@@ -83,11 +89,11 @@ fn pack_input(input: Input, to: cli.FileOrDash, options: PackOptions, bases: [Pa
   io.print_error(report)
 }
 
-fn unpack(from: cli.FileOrDash, to: cli.FileOrDash, options: BaseOptions) {
+fn unpack(from: cli.FileOrDash, to: cli.FileOrDash, options: UnpackOptions) {
   bases = options.base.map(file => file.path())
   input = open_input(from, bases, to.path())
   var source = Chain(archive.open(input.reader()), bases)
-  io.save_or_print(to.path(), add => packing.unpack(edit source, add))
+  io.save_or_print(to.path(), add => packing.unpack(edit source, options.no_data, add))
 }
 
 fn check(from: cli.FileOrDash, options: BaseOptions) {
@@ -113,6 +119,7 @@ fn run_and_report(command: Command) -> u8 {
       grid_file.BadGrid(problem) => io.report(1, "uphill: {problem}")
       archive.Damaged(problem) => io.report(1, "uphill: {problem}")
       BadBase(problem) => io.report(1, "uphill: {problem}")
+      Clash(problem) => io.report(1, "uphill: {problem}")
       Interrupted(_) => io.report(2, "uphill: interrupted")
       SameFile(:input) => io.report(2, "uphill: the output would replace the input")
       SameFile(:base) => io.report(2, "uphill: the output would replace a base")

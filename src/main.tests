@@ -554,3 +554,82 @@ test "each tile uses the base only if that's smaller, and the report adds them u
     expect bytes_of("back") == grid_of_four(tiles)
   })
 }
+
+test "--no-data gives a text grid's holes and header that number, with a base too" with scenarios {
+  first = "ncols 4\nnrows 2\ncellsize 0.5\n41400 41410 41420 41430\n41000 41000 0 -35\n"
+  second = "ncols 4\r\nnodata_value\t NaN  \r\nnrows 2\r\ncellsize 0.5\r\n"
+    + "41403.0 nan 41419 -nan\r\nNAN 41090 0 -35"
+  restored = "ncols 4\r\nnodata_value\t -9999  \r\nnrows 2\r\ncellsize 0.5\r\n"
+    + "41403 -9999 41419 -9999\r\n-9999 41090 0 -35\r\n"
+  with_tool(() => {
+    expect pack_ok("2025.tpu", first).contains("0 missing")
+    expect run_command("unpack 2025.tpu - --no-data -9999") == CommandResult { stdout: first }
+    expect pack_ok("2026.tpu --base 2025.tpu", second).contains("3 missing")
+    expect run_command("unpack 2026.tpu - --base 2025.tpu --no-data -9999")
+      == CommandResult { stdout: restored }
+    expect run_command("unpack - back --base 2025.tpu --no-data -9999", input: bytes_of("2026.tpu"))
+      == CommandResult {}
+    expect bytes_of("back") == restored.bytes
+  })
+}
+
+test "--no-data replaces a number, in a text grid or a raw one" with scenarios {
+  text = "ncols 3\nnrows 2\nNODATA_value -9999.000\n-9999 41400 -9999.0\n41000 -9999 2147483647\n"
+  restored = "ncols 3\nnrows 2\nNODATA_value -2147483648\n"
+    + "-2147483648 41400 -2147483648\n41000 -2147483648 2147483647\n"
+  with_tool(() => {
+    expect pack_ok("grid.tpu", text).contains("3 missing")
+    expect run_command("unpack grid.tpu - --no-data -2147483648")
+      == CommandResult { stdout: restored }
+
+    report = pack_ok("raw.tpu --columns 2 --rows 2 --no-data 1094795585", "AAAABBBBCDEFAAAA")
+    expect report.contains("2 missing")
+    expect run_command("unpack raw.tpu - --no-data 2054781047")
+      == CommandResult { stdout: "wxyzBBBBCDEFwxyz" }
+  })
+}
+
+test "--no-data is a whole number of 32 bits, and check doesn't take it" with scenarios {
+  with_tool(() => {
+    _ = pack_ok("out", small_text)
+    for wrong in ["nan", "-9999.0", "1e3", "2147483648", "-2147483649", ""] {
+      expect run_command("unpack out back --no-data {wrong}").exit_code == 2
+    }
+
+    expect read_file_bytes("back") is none
+    expect run_command("check out --no-data 1").exit_code == 2
+    expect run_command("unpack out - --no-data +01").stdout == small_text.replace("-9999", "1")
+    expect run_command("unpack --help").stdout.contains("--no-data N")
+  })
+}
+
+fn clash(row: Int, column: Int, height: Int) -> CommandResult {
+  place = "row {row}, column {column}"
+  refused(1, "{place} has the height {height}, which would become a hole. Choose another --no-data")
+}
+
+test "--no-data never turns a height into a hole, and the old output is kept" with scenarios {
+  raw = raw_grid.to_bytes([41400, 41400, -9999, -5, 0, 7])
+  (options, grid) = each(
+    ("", copy small_text.bytes),
+    ("", copy small_text.replace("-9999", "nan").bytes),
+    ("", copy small_text.replace("-9999\n-5", "1\n-5").bytes),
+    (" --columns 3 --rows 2 --no-data -9999", raw),
+    (" --columns 3 --rows 2", raw),
+  )
+
+  with_tool(() => {
+    _ = pack_ok("out{options}", grid)
+    write_file("back", "old")
+    expect run_command("unpack out back --no-data 0") == clash(2, 2, 0)
+    expect bytes_of("back") == "old".bytes
+  })
+}
+
+test "a text grid without NODATA_value ignores --no-data, even if a height has it" with scenarios {
+  text = "ncols 2\nnrows 1\n-9999 0\n"
+  with_tool(() => {
+    _ = pack_ok("out", text)
+    expect run_command("unpack out - --no-data -9999") == CommandResult { stdout: text }
+  })
+}

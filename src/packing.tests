@@ -1,5 +1,4 @@
 import system { FakeDisk, FakeEnv }
-import ./ascii_grid
 import ./terrain { Landscape, hole }
 
 with Fs, Disk, FileInfo, FileControl = FakeDisk.new(), Env = FakeEnv.new()
@@ -68,10 +67,10 @@ fn pack_text(text: [u8]) -> List<u8> {
   written
 }
 
-fn unpack_bytes(bytes: [u8]) -> List<u8> {
+fn unpack_bytes(bytes: [u8], no_data: i32? = none) -> List<u8> {
   Fs.files["archive"] = copy bytes
   var source = Chain(archive.open(io.reader("archive")), []), written = List<u8>()
-  unpack(edit source, text => written.extend(text))
+  unpack(edit source, no_data, text => written.extend(text))
   written
 }
 
