@@ -633,3 +633,26 @@ test "a text grid without NODATA_value ignores --no-data, even if a height has i
     expect run_command("unpack out - --no-data -9999") == CommandResult { stdout: text }
   })
 }
+
+test "a height in a later tile is named, and a pipe has had only right rows" with scenarios {
+  // Every cell is a hole, but for the last.
+  header = "ncols 258\nnrows 257\nNODATA_value nan\n"
+  row = "nan ".repeat(257) + "nan\n"
+  with_tool(() => {
+    _ = pack_ok("out", header + row.repeat(256) + "nan ".repeat(257) + "0\n")
+    result = run_command("unpack out - --no-data 0")
+    expect CommandResult { ..result, stdout: "" } == clash(257, 258, 0)
+    expect result.stdout == (header + row.repeat(256)).replace("nan", "0")
+  })
+}
+
+test "an old archive's grid, with another number for holes, is still the same base" with scenarios {
+  with_tool(() => {
+    write_file("river", kept_river)
+    write_file("silted", kept_silted)
+    expect run_command("unpack river grid --no-data -1234567") == CommandResult {}
+    expect bytes_of("grid").contains(" -1234567 -1234567 ")
+    _ = pack_ok("again", bytes_of("grid"))
+    expect run_command("check silted --base again").exit_code == 0
+  })
+}

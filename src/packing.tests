@@ -1,7 +1,10 @@
 import system { FakeDisk, FakeEnv }
+import unix
+import ./renumbering
 import ./terrain { Landscape, hole }
 
 with Fs, Disk, FileInfo, FileControl = FakeDisk.new(), Env = FakeEnv.new()
+with Process = unix.FakeProcess.new()
 
 // Returns whether packing succeeded, and all that it wrote either way, as a pipe would get it.
 fn pack_to_pipe(grid: Grid, is_text: Bool) -> (Bool, List<u8>) {
@@ -119,4 +122,49 @@ test "holes cost the same with a marker as with a number" (landscape: Landscape)
   })
 
   expect sizes[0] == sizes[1]
+}
+
+table Number | value: i32 {
+  usual      | -9999
+  zero       | 0
+  lowest     | -2147483648
+  highest    | 2147483647
+  unused     | 7
+}
+
+test "with a new number, holes come back as it, unless a height has it" (
+  shape: Shape,
+  pattern: [Number?; 3],
+  number: Number,
+) {
+  given = each("-9999", "0.0", "-2147483648", "NaN")
+  old_number = ascii_grid.parse_cell(given) else -2147483648
+  heights: List<i32?> = List.filled_by(shape.columns * shape.rows, at => {
+    if pattern[at % 3]?.value == old_number { none } else { pattern[at % 3]?.value }
+  })
+
+  packed = pack_text(text_of(shape.columns, shape.rows, given, at => {
+    heights[at].map(height => "{height}") else "{given}"
+  }))
+
+  if heights.has(number.value) {
+    expect unpack_bytes(packed, number.value) fails renumbering.Clash { .. }
+  } else {
+    expect unpack_bytes(packed, number.value)
+      == text_of(shape.columns, shape.rows, "{number.value}", at => {
+        "{heights[at] else number.value}"
+      })
+  }
+}
+
+test "a header of the largest size has room for a longer number" {
+  lines = "ncols 2\nnrows 1\nNODATA_value 0\n"
+  header = lines + "\n".repeat(65_535 - lines.size)
+  expect unpack_bytes(pack_text("{header}0 5\n"), -2147483648)
+    == "{header}0 5\n".replace("0", "-2147483648").bytes
+}
+
+test "an archive with holes but no NODATA_value line can't be given a new number" {
+  grid = Grid { columns: 1, rows: 1, no_data: :number(0), header: copy "ncols 1\nnrows 1\n".bytes }
+  expect unpack_bytes(archive.header_of(grid), 7) fails Damaged.bad_header
 }

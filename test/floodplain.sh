@@ -14,6 +14,9 @@ sed 's/-9999/-3.4028234663852886e+38/g' survey.asc > float.asc
 grep -q '^cells      800 x 600, 11,440 missing$' report
 "$PROGRAM" unpack float.tpu - | cmp - float.asc
 
+# With the survey's number for holes, it's the survey again.
+"$PROGRAM" unpack - - --no-data -9999 < float.tpu | cmp - survey.asc
+
 # Only its header is longer.
 test "$(wc -c < float.tpu)" -eq $(($(wc -c < survey.tpu) + 18))
 
@@ -24,3 +27,5 @@ test "$(wc -c < float.tpu)" -eq $(($(wc -c < survey.tpu) + 18))
 } > wide.asc
 "$PROGRAM" pack wide.asc wide.tpu
 "$PROGRAM" unpack wide.tpu - | cmp - wide.asc
+sed 's/-9999/-2147483648/g' wide.asc > lowest.asc
+"$PROGRAM" unpack wide.tpu - --no-data -2147483648 | cmp - lowest.asc
