@@ -24,7 +24,7 @@ A grid is an ESRI ASCII grid, or raw little-endian signed 32-bit numbers, for wh
 
     head -c 24000 /dev/zero | ./uphill pack - flat.tpu --columns 100 --rows 60 --no-data -9999
 
-`check` unpacks every tile and tests it, but writes nothing. It shows that the archive is intact, and doesn't look at the original, so unpack and compare as above before you delete one. The exit code is 1 for a bad grid, a damaged archive, or a base that's wrong, damaged or not given. It's 2 for a wrong command line, a file that can't be read or written, or a grid that changes while it's being packed.
+`check` unpacks every tile and tests it, but writes nothing. It shows that the archive is intact, and doesn't look at the original, so unpack and compare as above before you delete one. The exit code is 1 for a bad grid, a damaged archive, a base that's wrong, damaged or not given, or a height that `unpack --no-data` would turn into a hole. It's 2 for a wrong command line, a file that can't be read or written, or a grid that changes while it's being packed.
 
 A text grid need not end with a line break, so **a file that's cut off inside its very last number can't be told from a whole one.** 45420 would be packed as 454, and a hole written as `-3.4e+38` could be packed as the height -3.
 
@@ -70,11 +70,23 @@ A base is known by its heights and holes alone, so it may be renamed or packed a
 
 A text grid's `NODATA_value` can be a whole number that fits in 32 bits, or else a *marker* of up to 64 characters: any other decimal number, such as `-3.4028234663852886e+38`, or `nan` or `inf`. In a grid with a marker:
 
-- A cell is missing if it's spelled as the marker is, in either case. For `nan` alone, the sign is ignored too. It comes back spelled as in the header.
+- A cell is missing if it's spelled as the marker is, in either case. For `nan` alone, the sign is ignored too. It comes back spelled as in the header, unless you give `unpack` a `--no-data`.
 - Every other cell has to be a height in whole millimeters. So `-9999` is a height, and another spelling of the marker's value, such as `-3.4e38` for `-3.4e+38`, is refused.
 - **The height -2147483648 is refused,** since other tools use it for holes. Other grids may have it.
 
 A release from before markers refuses such an archive, and says that its header is damaged. Unpack it with this one.
+
+## One number for holes
+
+A grid unpacks with its holes marked as they came. If your tool expects a certain number for them, give it to `unpack`:
+
+    uphill unpack 2026.tpu 2026.asc --base 2025.tpu --no-data -9999
+
+It's a whole number that fits in 32 bits. Each missing cell is written as that number, in a text grid or a raw one, whether it was packed with a number or a marker. In a text grid's header, the value on the `NODATA_value` line becomes that number, and no other byte changes. A text grid without that line has no missing cells, and comes out as it does without the option.
+
+**Any other grid is refused if one of its heights equals the number,** since that height would become a hole. The message has its row and column, and the exit code is 1. Choose a number that no ground can have: 0 is often a real height.
+
+If you pack such a raw grid again, give `pack` the new number.
 
 ## Memory and speed
 
@@ -116,6 +128,7 @@ The claims stand beside the code that's named here, and the longer lemmas are in
 - **Two tiles put the same bytes into a base's fingerprint exactly when they have the same heights and holes,** however the holes are marked (`only_heights_and_holes_count`). Digesting every tile and comparing the result are only tested.
 - **A height reads back from the number that's written for it,** as text or as raw bytes, and a number in text is never rounded or cut down to fit (ascii_grid.stet, raw_grid.stet). Splitting a file into its numbers is only tested.
 - **With a marker, a word is read as a hole exactly when it's spelled as one,** and a height never is (`Marker.read`). Each hole and each height reads back from the word that's written for it (`word_reads_back`, `ascii_grid.Writer.write`). Which values count as markers, and finding the marker in a grid's header or an archive's, are only tested.
+- **With `unpack --no-data`, each hole in a tile becomes that number, and each height stays as it is.** No height becomes a hole, and a tile is refused exactly when one would (`renumber`). That every tile goes through this, the header's new value, and the row and column in the message are only tested.
 
 **Checked on every run**
 - A tile's cells have to match a CRC-32 of the original cells before they're written. The checksums are chained, so a tile that's missing or out of place is caught too. Random damage has about one chance in four billion of passing.
