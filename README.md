@@ -71,7 +71,8 @@ A base is known by its heights and holes alone, so it may be renamed or packed a
 A text grid's `NODATA_value` can be a whole number that fits in 32 bits, or else a *marker* of up to 64 characters: any other decimal number, such as `-3.4028234663852886e+38`, or `nan` or `inf`. In a grid with a marker:
 
 - A cell is missing if it's spelled as the marker is, in either case. For `nan` alone, the sign is ignored too. It comes back spelled as in the header, unless you give `unpack` a `--no-data`.
-- Every other cell has to be a height in whole millimeters. So `-9999` is a height, and another spelling of the marker's value, such as `-3.4e38` for `-3.4e+38`, is refused.
+- Every other cell has to be a height in whole millimeters. So `-9999` is a height, and `-3.4e38` is refused if the marker is `-3.4e+38`.
+- **Spellings are compared, not values.** `-9999` is a height even if the marker is `-9.999e+03`, and `unpack --no-data` won't change it. If such cells are holes, write the header's value as `-9999` before you pack.
 - **The height -2147483648 is refused,** since other tools use it for holes. Other grids may have it.
 
 A release from before markers refuses such an archive, and says that its header is damaged. Unpack it with this one.
@@ -117,18 +118,20 @@ Row order differs in its order and in its predictor, which is the usual left + a
 
 **Proved**
 
-The claims stand beside the code that's named here, and the longer lemmas are in src/proofs/. None of them covers running out of memory.
+The proofs are about single tiles and single numbers, and the archive's size. **That a whole file is restored is only tested.** That includes reading its header to learn what marks a hole, splitting it into numbers, cutting it into tiles, finding the base's tile for each, and joining them again. No proof covers running out of memory.
 
-- **Any tile unpacks to exactly the heights and holes that were packed,** in either order, and alone or from any base's tile, however far apart they are (`every_cell_is_restored`). That takes in the range coder, residuals of every size, water and the mask of holes. It's why `pack` doesn't spend time decoding what it wrote. The proof stops at the tile: cutting a grid into tiles, finding the base's tile for each and joining them again are only tested.
-- **Unpacking visits cells in the order that packing did,** ties included. After each cell, the two have the same heights, odds and queues, so packing is never steered by a height that unpacking lacks (`cells_agree`).
-- **The flood codes each surveyed cell once, and no hole** (flood_order.stet). Each time it turns to a new cell to spread from, that's a lowest one of the known cells that touch an unknown one (`Flood.next`). Its queues give out the lowest cell, and the oldest of equals (`Frontier.take_lowest`).
-- **Packing or unpacking a tile always ends, and never crashes,** whatever the heights or the damage to its stream (`encode`, `decode`).
-- **A tile's record reads back.** An intact one is never called damaged, and gives its tile. No tile is returned unless it matches the checksum in the file (`Writer.record`, `Reader.next_tile`). This supposes that the file doesn't change while it's read.
-- **Each tile of an archive uses the base exactly when that's strictly smaller, and likewise flood order.** So an archive is never larger than row order's, and a base adds at most 64 bytes and its name. The report's counts of tiles and bytes are those of the header and the records that were made (`packing.pack`). Saving those bytes, printing the report, its count of holes, and that `alone` is the size of a real run without the base are only tested.
-- **Two tiles put the same bytes into a base's fingerprint exactly when they have the same heights and holes,** however the holes are marked (`only_heights_and_holes_count`). Digesting every tile and comparing the result are only tested.
-- **A height reads back from the number that's written for it,** as text or as raw bytes, and a number in text is never rounded or cut down to fit (ascii_grid.stet, raw_grid.stet). Splitting a file into its numbers is only tested.
-- **With a marker, a word is read as a hole exactly when it's spelled as one,** and a height never is (`Marker.read`). Each hole and each height reads back from the word that's written for it (`word_reads_back`, `ascii_grid.Writer.write`). Which values count as markers, and finding the marker in a grid's header or an archive's, are only tested.
-- **With `unpack --no-data`, each hole in a tile becomes that number, and each height stays as it is.** No height becomes a hole, and a tile is refused exactly when one would (`renumber`). That every tile goes through this, the header's new value, and the row and column in the message are only tested.
+The claims stand beside the code that's named here, and the longer lemmas are in src/proofs/.
+
+- **Any tile unpacks to exactly the heights and holes that were packed,** in either order, alone or from any base (`every_cell_is_restored`). It's why `pack` doesn't spend time decoding what it wrote.
+- **Unpacking visits cells in the order that packing did,** ties included (`cells_agree`).
+- **The flood codes each surveyed cell once, and no hole** (flood_order.stet). It spreads from the lowest known cell that touches an unknown one, and fills in all around that cell before it chooses again (`Flood.next`). Of equal cells in its queue, it takes the one that has waited longest (`Frontier.take_lowest`). In a tile that uses a base, "lowest" goes by the change in height, wherever the base has one.
+- **Coding or decoding a tile's cells always ends, and never crashes,** whatever the heights or the damage (`encode`, `decode`).
+- **An intact tile is read back from the archive, and one that fails its checksum never is** (`Writer.record`, `Reader.next_tile`). This supposes that the base is right, that all before the tile was read correctly, and that the file doesn't change meanwhile.
+- **A tile uses flood order exactly when that's smaller, and likewise the base.** So no tile is larger than in plain row order, and a base adds at most 64 bytes and its name to an archive. The report's counts of tiles and bytes add up to what was packed (`packing.pack`). Saving the archive, printing the report, its count of holes, and that `alone` matches a real run without the base are only tested.
+- **A base's fingerprint takes in all of a tile's heights and holes, and nothing else,** such as how the holes are marked (`only_heights_and_holes_count`). That it covers every tile, and that a wrong one is refused, are only tested.
+- **A height reads back from the number that's written for it,** as text or as raw bytes. A number in text is never rounded or cut down to fit (ascii_grid.stet, raw_grid.stet).
+- **With a marker, a cell is read as a hole exactly when it's spelled as one,** and a height never is (`Marker.read`). Each hole and each height reads back from the text that's written for it (`word_reads_back`, `ascii_grid.Writer.write`). Which values count as markers is only tested.
+- **`unpack --no-data` gives each of a tile's holes that number, and leaves its heights alone.** It refuses the tile exactly when a height equals the number (`renumber`). A text grid without a `NODATA_value` line skips this, so it can come out with such a height. That every other grid goes through it, the header's new value, and the row and column in the message are only tested.
 
 **Checked on every run**
 - A tile's cells have to match a CRC-32 of the original cells before they're written. The checksums are chained, so a tile that's missing or out of place is caught too. Random damage has about one chance in four billion of passing.
