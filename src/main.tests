@@ -656,3 +656,23 @@ test "an old archive's grid, with another number for holes, is still the same ba
     expect run_command("check silted --base again").exit_code == 0
   })
 }
+
+fn occupied(name: Str) -> CommandResult {
+  refused(2, "\"{name}\": it isn't empty. To replace it, give --force")
+}
+
+test "a slip replaces neither an earlier year's archive nor a survey" with scenarios {
+  (command, name) = each(
+    ("pack 2026.asc", "2025.tpu"),
+    ("pack 2025.asc", "2026.asc"),
+    ("unpack 2025.tpu", "2026.asc"),
+  )
+
+  with_three_years(() => {
+    write_file("2025.asc", survey_2025)
+    write_file("2026.asc", survey_2026)
+    before = bytes_of(name)
+    expect run_command("{command} {name}") == occupied(name)
+    expect bytes_of(name) == before
+  })
+}
