@@ -1,9 +1,10 @@
 // These tests run the real main on a simulated machine.
 import crc
+import file_details
 import sim
 import tasks
 import server/scenarios {
-  CommandResult, check_all_or_nothing, read_file_bytes, run_command, write_file,
+  CommandResult, check_all_or_nothing, main_host, read_file_bytes, run_command, write_file,
 }
 import ./raw_grid
 import ./terrain { hole, resurveyed, rugged, tile_of, valley }
@@ -674,5 +675,56 @@ test "a slip replaces neither an earlier year's archive nor a survey" with scena
     before = bytes_of(name)
     expect run_command("{command} {name}") == occupied(name)
     expect bytes_of(name) == before
+  })
+}
+
+// A name that a command may be given, and the file that it leads to.
+table Place   | file: Str {
+  grid        | "grid"
+  archive     | "archive"
+  one_byte    | "one_byte"
+  empty       | "empty"
+  unused      | "unused"
+  link        | "archive"
+  second_link | "archive"
+  hard_link   | "grid"
+  broken_link | "unused"
+}
+
+fn fill_places() {
+  write_file("grid", small_text)
+  _ = pack_ok("archive", survey_2025)
+  write_file("one_byte", "\n")
+  write_file("empty", "")
+  main_host().run_function(() => {
+    file_details.make_symlink("archive", "link")
+    file_details.make_symlink("link", "second_link")
+    file_details.make_hard_link("grid", "hard_link")
+    file_details.make_symlink("unused", "broken_link")
+  })
+}
+
+fn contents_at(place: Place) -> List<u8> { read_file_bytes(place.file) else [] }
+
+type Verb = pack | unpack
+
+test "whatever is run without --force, a file that has anything in it keeps it" (
+  runs: [(Verb, Place, Place); 4],
+) with scenarios {
+  with_tool(() => {
+    fill_places()
+    for (verb, from, to) in runs {
+      before = Place.all.map(contents_at)
+      result = run_command("{verb.name} {from.name} {to.name}")
+      for at, place in Place.all {
+        if not before[at].is_empty() { expect contents_at(place) == before[at] }
+      }
+
+      if before[Int(to)].is_empty() {
+        expect not result.stderr.contains("--force")
+      } else if from.file != to.file and read_file_bytes(from.file) is not none {
+        expect result == occupied(to.name)
+      }
+    }
   })
 }
