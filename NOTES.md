@@ -15,6 +15,7 @@
 8. A wrong, missing or damaged base is refused, and never gives wrong heights.
 9. With its bases, an archive restores every height and every missing cell exactly, however far they are from the base's.
 10. With `unpack --no-data`, every missing cell comes out as that number, and a text grid's header agrees.
+11. Without `--force`, no run replaces a file that had anything in it when the run began.
 
 ## Other rules
 - Plain row order predicts left + above - above left. It gets the same range coder, and the same treatment of water and holes, as flood order does.
@@ -31,7 +32,8 @@
 - The flood spreads to all eight touching cells. Of equal cells, it spreads first from the one that it reached first. It doesn't cross holes, and starts again at the first cell in row order that they cut off.
 - If both orders come to the same size, the tile uses row order. If it's the same size with the base as alone, it's packed alone.
 - In a tile that uses the base, cells that the base has too are flooded by their change in height. Those that are holes in the base come after them, and are flooded by their height.
-- An output replaces an existing file, but only once it's complete, and never the input or a base, even if either comes by a link or a redirection. Two slips are out of its sight: `> FILE` empties the file before the command starts, and after `cat FILE |` it can't tell where the input came from.
+- An output replaces a file only once it's complete. Even with `--force`, it never replaces the input or a base, whether either comes by a name, a link or a redirection. But after `cat FILE |` it can't tell where the input came from, so there only the lack of `--force` protects FILE.
+- A standard stream needs no `--force`, even if it leads to a file. It's known by its name: `-`, /dev/stdout, /dev/stderr, 1 or 2 in /dev/fd or /proc/self/fd, or a link straight to one of those. Another descriptor, such as /dev/fd/5, is refused if its file isn't empty, even with `--force`.
 - A kill or a power cut can leave an unfinished output beside the old one, under a hidden name that ends in `.saving~`. It's safe to delete.
 - A grid that's written to while it's being packed is refused, with exit code 2 and a message that names the file and says that it changed, even if the change also made it a bad grid. That's judged by its size and time, so it misses a change that keeps both. One that's renamed or deleted meanwhile is packed as it was.
 - A pipe gets output as it's made. If `pack` refuses a grid, what it has sent is an archive that's cut short, which `check` and `unpack` refuse. If `unpack` fails, the rows that it has sent are right, but may not be all of them.

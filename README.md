@@ -24,7 +24,9 @@ A grid is an ESRI ASCII grid, or raw little-endian signed 32-bit numbers, for wh
 
     head -c 24000 /dev/zero | ./uphill pack - flat.tpu --columns 100 --rows 60 --no-data -9999
 
-`check` unpacks every tile and tests it, but writes nothing. It shows that the archive is intact, and doesn't look at the original, so unpack and compare as above before you delete one. The exit code is 1 for a bad grid, a damaged archive, a base that's wrong, damaged or not given, or a height that `unpack --no-data` would turn into a hole. It's 2 for a wrong command line, a file that can't be read or written, or a grid that changes while it's being packed.
+**`pack` and `unpack` refuse to replace a file that isn't empty, unless you give `--force`,** whether it's named directly or by a link. Even then they never replace the input or a base. Empty files, standard output, pipes and devices need no `--force`. The output is looked at once, before any work, so a file that's put there during the run is replaced. And a shell's `> FILE` empties the file before `uphill` can look.
+
+`check` unpacks every tile and tests it, but writes nothing. It shows that the archive is intact, and doesn't look at the original, so unpack and compare as above before you delete one. The exit code is 1 for a bad grid, a damaged archive, a base that's wrong, damaged or not given, or a height that `unpack --no-data` would turn into a hole. It's 2 for a wrong command line, an output that needs `--force`, a file that can't be read or written, or a grid that changes while it's being packed.
 
 A text grid need not end with a line break, so **a file that's cut off inside its very last number can't be told from a whole one.** 45420 would be packed as 454, and a hole written as `-3.4e+38` could be packed as the height -3.
 
@@ -38,7 +40,7 @@ An earlier archive of the same ground can serve as a *base*. Pack the first year
     uphill check 2027.tpu --base 2025.tpu --base 2026.tpu
     uphill unpack 2027.tpu restored.asc --base 2025.tpu --base 2026.tpu
 
-**Losing or overwriting a base loses every year that rests on it.** Without 2025.tpu, neither 2026 nor 2027 can be unpacked. An output never replaces a file that's given with `--base`, but `uphill` can't tell that any other archive is a base. So keep them together, and back them up together.
+**Losing or overwriting a base loses every year that rests on it.** Without 2025.tpu, neither 2026 nor 2027 can be unpacked. An output never replaces a file that's given with `--base`, but `uphill` can't tell that any other archive is a base. So take care with `--force`, keep them together, and back them up together.
 
 The last `--base` is the base. If that needs a base, it's the one before, and so on. There can be 50, and any that aren't needed are ignored. A base has to have the grid's columns and rows, and cells are matched by row and column, so the surveys should start at the same corner. Either grid may be text or raw, they may mark holes differently, and holes may come and go.
 
@@ -59,8 +61,8 @@ If a base isn't given, the message has the name that it had at packing. One with
 
 A base is known by its heights and holes alone, so it may be renamed or packed again. To do without 2025, pack 2026 by itself, and check that the later years accept it before you remove anything:
 
-    uphill unpack 2026.tpu 2026.asc --base 2025.tpu &&
-      uphill pack 2026.asc alone.tpu &&
+    uphill unpack 2026.tpu alone.asc --base 2025.tpu &&
+      uphill pack alone.asc alone.tpu &&
       uphill check 2027.tpu --base alone.tpu &&
       mv alone.tpu 2026.tpu
 
@@ -81,7 +83,7 @@ A release from before markers refuses such an archive, and says that its header 
 
 A grid unpacks with its holes marked as they came. If your tool expects a certain number for them, give it to `unpack`:
 
-    uphill unpack 2026.tpu 2026.asc --base 2025.tpu --no-data -9999
+    uphill unpack 2026.tpu model.asc --base 2025.tpu --no-data -9999
 
 It's a whole number that fits in 32 bits. Each missing cell is written as that number, in a text grid or a raw one, whether it was packed with a number or a marker. In a text grid's header, the value on the `NODATA_value` line becomes that number, and no other byte changes. A text grid without that line has no missing cells, and comes out as it does without the option.
 
@@ -150,5 +152,5 @@ The claims stand beside the code that's named here, and the longer lemmas are in
 - That memory doesn't grow with a grid's width or height, for all three commands (test/memory.sh and test/memory_with_bases.sh, which need GNU time).
 - That an archive with a flipped bit, or cut short, never gives wrong heights or a crash.
 - That a failure, a signal or a power cut leaves the old output or the whole new one, and that a refused grid never leaves a whole archive in a pipe.
-- That an output never replaces its input or a base, by any name or redirection (test/same_file.sh).
+- That an output never replaces its input or a base, by any name or redirection (test/same_file.sh), and without `--force` replaces no file that has anything in it (test/force.sh, and generated runs).
 - That an input which is written over during a run never gives a mixture of the old and the new, and that `pack` then says that it changed.

@@ -9,6 +9,7 @@ import ./grid { Grid, Length, NoData }
 import ./grid_file
 import ./input { Changed, Input, is_base_harmed_by }
 import ./interruption { Interrupted }
+import ./output { Occupied, expect_vacant }
 import ./packing
 import ./renumbering { Clash }
 
@@ -28,6 +29,7 @@ data BaseOptions {
 data UnpackOptions {
   no_data: i32?,  // write this whole number for each missing cell. It's refused if a height has it
   base: Bases,    // the archive's base. If that needs one too, give each, oldest first
+  force: Bool,    // replace GRID even if it isn't empty
 }
 
 data PackOptions {
@@ -35,6 +37,7 @@ data PackOptions {
   rows: Length?,  // and this tall. Without these, GRID is an ESRI ASCII grid
   no_data: i32?,  // the number that stands for a missing cell in a raw grid
   base: Bases,  // an earlier archive to pack against. If that needs a base, give each, oldest first
+  force: Bool,  // replace ARCHIVE even if it isn't empty
 }
   where (columns is none) == (rows is none), "--columns and --rows go together",
     no_data is none or columns is not none, "--no-data is only for a raw grid"
@@ -43,11 +46,13 @@ Command is cli.Cli
 
 type SameFile = input | base
 
-// Opens the input, unless the output would replace it or a base. No path means standard output.
-fn open_input(from: cli.FileOrDash, bases: [Path], output: Path?) -> Input {
+// Opens the input, unless the output would replace it, a base, or without `force` any file that
+// isn't empty. No path means standard output.
+fn open_input(from: cli.FileOrDash, bases: [Path], output: Path?, force: Bool = false) -> Input {
   input = Input.open(from.path())
   if input.is_harmed_by(output) { fail SameFile.input }
   if bases.any(base => is_base_harmed_by(base, output)) { fail SameFile.base }
+  if not force { expect_vacant(output) }
   input
 }
 
@@ -61,7 +66,7 @@ fn open_grid(take input: io.Reader, options: PackOptions) -> grid_file.Reader {
 
 fn pack(from: cli.FileOrDash, to: cli.FileOrDash, options: PackOptions) {
   bases = options.base.map(file => file.path())
-  input = open_input(from, bases, to.path())
+  input = open_input(from, bases, to.path(), options.force)
   pack_input(input, to, options, bases) catch failure {
     // A change may first show as a bad grid, or as `busy`, which means that a read fell short.
     if failure is ascii_grid.BadHeader(_) | grid_file.BadGrid(_) | io.Error { reason: :busy, .. } {
@@ -91,7 +96,7 @@ fn pack_input(input: Input, to: cli.FileOrDash, options: PackOptions, bases: [Pa
 
 fn unpack(from: cli.FileOrDash, to: cli.FileOrDash, options: UnpackOptions) {
   bases = options.base.map(file => file.path())
-  input = open_input(from, bases, to.path())
+  input = open_input(from, bases, to.path(), options.force)
   var source = Chain(archive.open(input.reader()), bases)
   io.save_or_print(to.path(), add => packing.unpack(edit source, options.no_data, add))
 }
@@ -123,6 +128,12 @@ fn run_and_report(command: Command) -> u8 {
       Interrupted(_) => io.report(2, "uphill: interrupted")
       SameFile(:input) => io.report(2, "uphill: the output would replace the input")
       SameFile(:base) => io.report(2, "uphill: the output would replace a base")
+      Occupied(file) => {
+        io.report(
+          2,
+          "uphill: {quoted_line(file.name)}: it isn't empty. To replace it, give --force",
+        )
+      }
       Changed(file) => {
         io.report(2, "uphill: {quoted_line(file.name)}: it changed while it was being packed")
       }

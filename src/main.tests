@@ -182,9 +182,9 @@ test "each tile of an archive is in its smaller order, and the report adds them 
 test "a raw grid of the wrong size is refused, and the old archive is kept" with scenarios {
   with_tool(() => {
     write_file("out", "old")
-    expect run_command("pack small.raw out --columns 5 --rows 5")
+    expect run_command("pack small.raw out --columns 5 --rows 5 --force")
       == refused(1, "there are too few cells for 5 x 5")
-    expect run_command("pack small.raw out --columns 5 --rows 3")
+    expect run_command("pack small.raw out --columns 5 --rows 3 --force")
       == refused(1, "there's more after the 5 x 3 cells")
     expect read_file_bytes("out") == "old".bytes
   })
@@ -212,7 +212,7 @@ test "a damaged archive fails its check, and unpacks to nothing" with scenarios 
 test "mistakes on the command line exit with 2" with scenarios {
   with_tool(() => {
     expect run_command("unpack x y") == refused(2, "\"x\": no such file or folder")
-    expect run_command("pack small.raw ./small.raw --columns 5 --rows 4")
+    expect run_command("pack small.raw ./small.raw --columns 5 --rows 4{each("", " --force")}")
       == refused(2, "the output would replace the input")
     expect run_command("pack small.raw out --columns 0 --rows 4").exit_code == 2
     expect run_command("pack small.raw out --columns 5").exit_code == 2
@@ -232,13 +232,13 @@ test "whatever fails, an output is the old file or the whole new one" with scena
     expect run_command("pack small.raw packed --columns 4 --rows 5").exit_code == 0
     expect run_command("pack small.raw based --columns 4 --rows 5 --base packed").exit_code == 0
     write_file("out", "old")
-    check_all_or_nothing(command)
+    check_all_or_nothing("{command} --force")
   })
 }
 
 fn output_for(command: Str, input: [u8]) -> List<u8> {
   write_file("in", input)
-  expect run_command("{command} in out").exit_code == 0
+  expect run_command("{command} in out --force").exit_code == 0
   read_file_bytes("out") else panic("it was just written")
 }
 
@@ -253,7 +253,7 @@ fn runs_with_change(command: Str, before: [u8], after: [u8]) -> List<(CommandRes
     (result, change) = sim.pause_at_file_operation(
       runs.size + 1,
       1m,
-      () => run_command("{command} in out"),
+      () => run_command("{command} in out --force"),
       _ => write_file("in", after),
     )
 
@@ -331,7 +331,7 @@ const kept_extremes: [u8] = embed "../test/kept/extremes.tpu"
 
 fn expect_to_unpack(kept: [u8], size: Size, checksum: u32, options: Str = "") {
   write_file("kept", kept)
-  expect run_command("unpack kept back{options}") == CommandResult {}
+  expect run_command("unpack kept back --force{options}") == CommandResult {}
   restored = read_file_bytes("back") else panic("it was just unpacked")
   expect (restored.size, crc.crc32(0, restored)) == (size, checksum)
 }
@@ -453,7 +453,7 @@ test "a base may be packed again by itself, as text or raw, with any number for 
     expect run_command("check 2027.tpu --base raw.tpu") == checked
 
     // Its holes have become heights.
-    _ = pack_ok("raw.tpu --columns 4 --rows 3", raw)
+    _ = pack_ok("raw.tpu --columns 4 --rows 3 --force", raw)
     expect run_command("check 2027.tpu --base raw.tpu") == wrong_base("raw.tpu")
   })
 }
@@ -475,7 +475,7 @@ test "an output never replaces a base, even one that's ignored" with scenarios {
     write_file("spare", "old")
     for base in ["spare", "2025.tpu", "2026.tpu"] {
       before = bytes_of(base)
-      for command in ["pack -", "unpack 2027.tpu"] {
+      for command in ["pack -", "unpack 2027.tpu", "pack --force -", "unpack --force 2027.tpu"] {
         expect run_command("{command} ./{base} --base spare {both_bases}", input: survey_2027)
           == refused(2, "the output would replace a base")
       }
@@ -622,7 +622,7 @@ test "--no-data never turns a height into a hole, and the old output is kept" wi
   with_tool(() => {
     _ = pack_ok("out{options}", grid)
     write_file("back", "old")
-    expect run_command("unpack out back --no-data 0") == clash(2, 2, 0)
+    expect run_command("unpack out back --no-data 0 --force") == clash(2, 2, 0)
     expect bytes_of("back") == "old".bytes
   })
 }
@@ -726,5 +726,32 @@ test "whatever is run without --force, a file that has anything in it keeps it" 
         expect result == occupied(to.name)
       }
     }
+  })
+}
+
+test "an empty file or a free name is written, and with --force so is any other" with scenarios {
+  (to, force) = (each(Place.all), each("", " --force"))
+  (command, input) = each(("pack", "text"), ("unpack", "packed"))
+  with_tool(() => {
+    fill_places()
+    write_file("text", survey_2026)
+    _ = pack_ok("packed", survey_2026)
+    is_allowed = force != "" or contents_at(to).is_empty()
+    result = run_command("{command} {input} {to.name}{force}")
+    if is_allowed {
+      // A hard link gets a file of its own.
+      written = bytes_of(if to is :hard_link { to.name } else { to.file })
+      expect result.exit_code == 0
+      expect written == bytes_of(if command == "pack" { "packed" } else { "text" })
+    } else {
+      expect result == occupied(to.name)
+    }
+  })
+}
+
+test "an output is refused before the input or a base is read" with scenarios {
+  with_tool(() => {
+    write_file("out", "old")
+    expect run_command("{each("pack", "unpack")} small.raw out --base nowhere") == occupied("out")
   })
 }

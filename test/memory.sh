@@ -13,7 +13,7 @@ measured() { env time -a -o peaks -f "%M $*" "$PROGRAM" "$@"; }
 # Prints the highest peak of all the commands, on raw and text grids, in files and through pipes.
 # The cells are noise, so that holding on to the archive would show too.
 peak_for() {
-  rm -f peaks
+  rm -f peaks raw.tpu back.raw
   head -c $(($1 * $2 * 4)) /dev/urandom > grid.raw
   measured pack grid.raw raw.tpu --columns "$1" --rows "$2"
   measured check raw.tpu >&2

@@ -13,7 +13,7 @@ measured() { env time -a -o peaks -f "%M $*" "$PROGRAM" "$@"; }
 # Prints the highest peak of all the commands, on a chain of three. The cells are noise, so that
 # holding on to a base's archive would show too.
 peak_for() {
-  rm -f peaks
+  rm -f peaks first.tpu second.tpu third.tpu back.raw
   size="--columns $1 --rows $2"
   head -c $(($1 * $2 * 4)) /dev/urandom > grid.raw
   "$PROGRAM" pack grid.raw first.tpu $size

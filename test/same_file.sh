@@ -1,6 +1,7 @@
 #!/bin/sh
 # However a shell leads a command to its input and its output, it's refused just when they're the
-# same file, and the input is never changed. The same goes for a base.
+# same file, and the input is never changed. The same goes for a base, and --force makes no
+# difference.
 set -eu
 
 printf 'ncols 2\nnrows 1\n1 2\n' > grid
@@ -46,7 +47,7 @@ try() {
 
   code=0
   eval "\"\$PROGRAM\" $2" 2> errors || code=$?
-  if [ "$code" != "$3" ] || ! cmp -s in before; then
+  if [ "$code" != "$3" ] || ! cmp -s in before || grep -q -e --force errors; then
     echo "uphill $2: exit code $code, and $(cmp in before 2>&1 && echo the input is unchanged)"
   fi
 }
@@ -62,16 +63,20 @@ try_all() {
 }
 
 {
-  try_all pack grid "$ways_out"
-  try_all unpack archive "$ways_out"
+  for force in '' --force; do
+    try_all "pack $force" grid "$ways_out"
+    try_all "unpack $force" archive "$ways_out"
+  done
   try_all check archive "$ways_to_print"
 
   # Now `in` is a base, first one that's needed and then one that's ignored.
   for bases in '--base in' '--base in.symbolic --base archive' '--base in.hard --base archive'; do
-    ways_in="grid $bases"
+    ways_in="grid $bases
+grid $bases --force"
     try_all pack archive "$ways_out"
     ways_in="based $bases"
     try_all unpack archive "$ways_out"
+    try_all "unpack --force" archive "$ways_out"
     try_all check archive "$ways_to_print"
   done
 } > failures
