@@ -755,3 +755,16 @@ test "an output is refused before the input or a base is read" with scenarios {
     expect run_command("{each("pack", "unpack")} small.raw out --base nowhere") == occupied("out")
   })
 }
+
+test "a cell that equals the marker's value is a hole, and never ground" with scenarios {
+  header = "ncols 4\nnrows 2\nNODATA_value -9.999e+03\n"
+  cells = "41400 -9999 41410 -9.999E+03\n-9999.0 9999 -9998 -999\n"
+  restored = header + "41400 -9.999e+03 41410 -9.999e+03\n-9.999e+03 9999 -9998 -999\n"
+  with_tool(() => {
+    write_file("2025.tpu", "old")
+    expect pack_ok("2025.tpu --force", header + cells).contains("3 missing")
+    expect run_command("unpack 2025.tpu -") == CommandResult { stdout: restored }
+    expect run_command("unpack 2025.tpu - --no-data -32768")
+      == CommandResult { stdout: restored.replace("-9.999e+03", "-32768") }
+  })
+}
