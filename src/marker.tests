@@ -83,3 +83,57 @@ test read_with {
   "nan", "-2147483648"    => none
   "nan", "-02147483648.0" => none
 }
+
+type Places = Int where 0 <= it <= 12
+
+// One of the ways to write a number: with zeros on each side, the point after any digit, and an
+// exponent to make up for it.
+data Notation { zeros_before: Places, zeros_after: Places, point: Size, has_plus: Bool }
+
+// The number is `digits` times 10 to the `power`.
+fn Notation.spell(self, digits: Int, power: Int) -> Text {
+  plus = if @has_plus { "+" } else { "" }
+  padded = "{"0".repeat(@zeros_before)}{digits.abs()}{"0".repeat(@zeros_after)}"
+  point = 1 + @point % padded.size
+  fraction = if point < padded.size { ".{padded[point..]}" } else { "" }
+  exponent = power + padded.size - point - @zeros_after
+  "{if digits < 0 { "-" } else { plus }}{padded[..point]}{fraction}"
+    + if exponent < 0 { "e{exponent}" } else { "E{plus}{exponent.zero_pad(2)}" }
+}
+
+// Many end in zeros, which a marker may leave to its exponent.
+fn round_height(digits: i32, zeros: Places) -> i32 { i32(digits / 10.pow(zeros) * 10.pow(zeros)) }
+
+fn as_height(height: i32) -> i32? {
+  if height == marked_hole { none } else { height }
+}
+
+test "however a marker is written, its value is a hole, and no other height is" (
+  digits: i32,
+  zeros: Places,
+  notation: Notation,
+  other: i32,
+) {
+  value = round_height(digits, zeros)
+  marker = notation.spell(Int(value) / 10.pow(zeros), zeros)
+  expect read_with(marker, "{value}{each("", ".", ".00")}") == marked_hole
+  for near in [Int(other), -Int(value), Int(value) + 1, Int(value) * 10, Int(value) / 10] {
+    if near != value and i32.of(near) is some(height) {
+      expect read_with(marker, "{height}") == as_height(height)
+    }
+  }
+}
+
+test "a marker that's a little off a height, or would wrap to it, leaves it a height" (
+  height: i32,
+  places: Places,
+  notation: Notation,
+) {
+  marker = each(
+    notation.spell(Int(height) * 10.pow(1 + places % 9) + each(-1, 1), -1 - places % 9),
+    notation.spell(Int(height) + each(-1, 1) * (1 << 32), 0),
+    "{height}.{"0".repeat(3 * places)}1",
+  )
+
+  expect read_with(marker, "{height}") == as_height(height)
+}
