@@ -22,8 +22,8 @@
 - A height is a signed 32-bit number, which is about 2,147 km either way. One that doesn't fit, or has a fraction, is refused and never rounded. `41400.0` is accepted.
 - A grid has from 1 to 2,147,483,647 columns, and likewise rows. A file with too few or too many cells is refused.
 - A cell is missing if it equals the header's `NODATA_value`, or `pack`'s `--no-data`. Without one, every cell is a height, and is still restored exactly.
-- A `NODATA_value` that isn't a height may be a marker, of at most 64 characters: any other decimal number, `nan` or `inf`. A number is digits, then perhaps a point with or without digits, then perhaps `e` and digits. A marker and its exponent may each have a sign, and letters may be in either case. Any other value is refused with exit code 1, and the message says what's allowed.
-- In a grid with a marker, a cell is missing when it's spelled as the marker is, ignoring letter case. For `nan` alone, the sign is ignored too. Every other cell has to be a height other than -2147483648, or the grid is refused with that cell's row and column, and exit code 1.
+- A `NODATA_value` that isn't written as a height may be a marker, of at most 64 characters: any other decimal number, `nan` or `inf`. A number is digits, then perhaps a point with or without digits, then perhaps `e` and digits. A marker and its exponent may each have a sign, and letters may be in either case. Any other value is refused with exit code 1, and the message says what's allowed.
+- In a grid with a marker, a cell is missing when it's spelled as the marker is, ignoring letter case. For `nan` alone, the sign is ignored too. It's also missing when it's written as a height and equals the marker's value exactly, even if that's 0 or -2147483648. Every other cell has to be a height other than -2147483648, or the grid is refused with that cell's row and column, and exit code 1.
 - A release from before markers refuses an archive that has one. A grid without one gives the same archive as it did then.
 - A text grid need not end with a line break.
 - A text grid's header has to be under 64 KiB to be packed. Without `unpack --no-data`, it's restored byte for byte. Its cells come back as plain whole numbers with one space between them, a row to a line, and with the header's line ending. If it has a marker, its missing cells come back spelled exactly as in the header.

@@ -73,9 +73,11 @@ A base is known by its heights and holes alone, so it may be renamed or packed a
 A text grid's `NODATA_value` can be a whole number that fits in 32 bits, or else a *marker* of up to 64 characters: any other decimal number, such as `-3.4028234663852886e+38`, or `nan` or `inf`. In a grid with a marker:
 
 - A cell is missing if it's spelled as the marker is, in either case. For `nan` alone, the sign is ignored too. It comes back spelled as in the header, unless you give `unpack` a `--no-data`.
-- Every other cell has to be a height in whole millimeters. So `-9999` is a height, and `-3.4e38` is refused if the marker is `-3.4e+38`.
-- **Spellings are compared, not values.** `-9999` is a height even if the marker is `-9.999e+03`, and `unpack --no-data` won't change it. If such cells are holes, write the header's value as `-9999` before you pack.
+- A cell that's written as a height is missing too if it equals the marker's value exactly, and comes back as the other holes do. So `-9999` and `-9999.0` are holes under `-9.999e+03`, but heights under `-9.9990001e+03`.
+- Every other cell has to be a height in whole millimeters. So any other spelling is refused, such as `-9.999e3` under `-9.999e+03`.
 - **The height -2147483648 is refused,** since other tools use it for holes. Other grids may have it.
+
+**Earlier releases packed a cell such as `-9999` under `-9.999e+03` as a height, and their archives still unpack that way.** To make those cells holes, unpack without `--no-data` and pack again. But keep the old archive if later years rest on it, since the new one is a different base. To retire a year and keep it the same base, unpack it with a `--no-data` that no height has.
 
 A release from before markers refuses such an archive, and says that its header is damaged. Unpack it with this one.
 
@@ -132,7 +134,7 @@ The claims stand beside the code that's named here, and the longer lemmas are in
 - **A tile uses flood order exactly when that's smaller, and likewise the base.** So no tile is larger than in plain row order, and a base adds at most 64 bytes and its name to an archive. The report's counts of tiles and bytes add up to what was packed (`packing.pack`). Saving the archive, printing the report, its count of holes, and that `alone` matches a real run without the base are only tested.
 - **A base's fingerprint takes in all of a tile's heights and holes, and nothing else,** such as how the holes are marked (`only_heights_and_holes_count`). That it covers every tile, and that a wrong one is refused, are only tested.
 - **A height reads back from the number that's written for it,** as text or as raw bytes. A number in text is never rounded or cut down to fit (ascii_grid.stet, raw_grid.stet).
-- **With a marker, a cell is read as a hole exactly when it's spelled as one,** and a height never is (`Marker.read`). Each hole and each height reads back from the text that's written for it (`word_reads_back`, `ascii_grid.Writer.write`). Which values count as markers is only tested.
+- **With a marker, a cell is read as a hole exactly when it's spelled as one, or is written as a height and equals the value that was worked out for the marker** (`Marker.read`). Each hole and each height that's packed today reads back from the text that's written for it (`packed_word_reads_back`, `ascii_grid.Writer.write`). Which values count as markers, and working out a marker's value, are only tested.
 - **`unpack --no-data` gives each of a tile's holes that number, and leaves its heights alone.** It refuses the tile exactly when a height equals the number (`renumber`). A text grid without a `NODATA_value` line skips this, so it can come out with such a height. That every other grid goes through it, the header's new value, and the row and column in the message are only tested.
 
 **Checked on every run**
@@ -144,7 +146,7 @@ The claims stand beside the code that's named here, and the longer lemmas are in
 **Only tested**
 - That whole files are restored: their headers, the archive's header, and the tiles' way through the scratch file.
 - The flood's exact order: that it starts at the lowest cell, which cells count as touching, and the order in which they join the queues. It's compared with a plain flood on generated tiles of up to 48 x 48, and on four full ones.
-- That old archives still unpack. Three from the first release, one with a marker and one with a base are kept in test/kept/, and mustn't ever be packed again. The proofs only show that today's packing and unpacking agree with each other.
+- That old archives still unpack. Three from the first release, one with a marker, one with a base and one with its marker's value as a height are kept in test/kept/, and mustn't ever be packed again. The proofs only show that today's packing and unpacking agree with each other.
 - That holes cost the same with a marker as with a number, and that a marker's archive has a header that earlier releases refuse.
 - That a missing, wrong or damaged base is refused and named, wherever it is in a chain, and that a pipe gets no wrong heights meanwhile.
 - That a base may be packed again with other marks for its holes, and that old archives can serve as bases.

@@ -363,6 +363,28 @@ test "the first archive with a base still unpacks" with scenarios {
   })
 }
 
+// The last release that matched a marker by spelling alone packed this, and it mustn't be packed
+// again. It has -9999 as a height, though its marker is -9.999e+03.
+const kept_spelled: [u8] = embed "../test/kept/spelled.tpu"
+
+test "an archive that has its marker's value as a height unpacks as it did, and is the same base"
+    with scenarios {
+  text = "ncols 4\nnrows 1\nNODATA_value -9.999e+03\n41400 -9999 41410 -9.999e+03\n"
+  with_tool(() => {
+    write_file("kept", kept_spelled)
+    expect run_command("unpack kept -") == CommandResult { stdout: text }
+    renumbered = text.replace("-9.999e+03", "-32768")
+    expect run_command("unpack kept - --no-data -32768") == CommandResult { stdout: renumbered }
+
+    _ = pack_ok("later --base kept", text)
+    _ = pack_ok("again", renumbered)
+    for base in ["kept", "again"] {
+      expect run_command("unpack later - --base {base}")
+        == CommandResult { stdout: text.replace("-9999", "-9.999e+03") }
+    }
+  })
+}
+
 const survey_2025 = "ncols 4\nnrows 3\ncellsize 0.5\nNODATA_value -9999\n"
   + "41400 41410 -9999 -9999\n41000 41000 41395 2147483647\n-2147483648 9999 0 41402\n"
 

@@ -62,26 +62,44 @@ fn read_with(marker: Str, word: Str) -> i32? {
 }
 
 test read_with {
-  "-3.4e+38", "-3.4e+38"  => marked_hole
-  "-3.4e+38", "-3.4E+38"  => marked_hole
-  "-3.4e+38", "-3.4e38"   => none
-  "-3.4e+38", "3.4e+38"   => none
-  "-3.4e+38", "-3.40e+38" => none
-  "-3.4e+38", "nan"       => none
-  "NaN", "-nan"           => marked_hole
-  "-nan", "NAN"           => marked_hole
-  "-nan", "+nan"          => marked_hole
-  "nan", "--nan"          => none
-  "nan", "inf"            => none
-  "-inf", "-Inf"          => marked_hole
-  "-inf", "inf"           => none
-  "inf", "+inf"           => none
-  "-9.999e3", "-9999"     => -9999
-  "nan", "41400.0"        => 41_400
-  "nan", "41400.5"        => none
-  "nan", "-2147483647"    => -2147483647
-  "nan", "-2147483648"    => none
-  "nan", "-02147483648.0" => none
+  "-3.4e+38", "-3.4e+38"           => marked_hole
+  "-3.4e+38", "-3.4E+38"           => marked_hole
+  "-3.4e+38", "-3.4e38"            => none
+  "-3.4e+38", "3.4e+38"            => none
+  "-3.4e+38", "-3.40e+38"          => none
+  "-3.4e+38", "nan"                => none
+  "NaN", "-nan"                    => marked_hole
+  "-nan", "NAN"                    => marked_hole
+  "-nan", "+nan"                   => marked_hole
+  "nan", "--nan"                   => none
+  "nan", "inf"                     => none
+  "-inf", "-Inf"                   => marked_hole
+  "-inf", "inf"                    => none
+  "inf", "+inf"                    => none
+  "-9.999e3", "-9999"              => marked_hole
+  "-9.999e3", "-09999.00"          => marked_hole
+  "-9.999e3", "9999"               => 9999
+  "-9.999e+03", "-9.999e3"         => none
+  "-9.9990001e+03", "-9999"        => -9999
+  "-2.147483648e9", "-2147483648"  => marked_hole
+  "2.147483648e9", "-2147483648"   => none
+  "2.147483648e9", "2147483648"    => none
+  "-0.0e0", "0"                    => marked_hole
+  "0e0", "-0"                      => marked_hole
+  "0e-99999999999999999999", "0"   => marked_hole
+  "1e-99999999999999999999", "0"   => 0
+  "1e-400", "0"                    => 0
+  "1e64", "0"                      => 0
+  "10e9223372036854775807", "0"    => 0
+  "0.01e-9223372036854775808", "0" => 0
+  "1e0000000000000000000001", "10" => marked_hole
+  "nan", "0"                       => 0
+  "-inf", "0"                      => 0
+  "nan", "41400.0"                 => 41_400
+  "nan", "41400.5"                 => none
+  "nan", "-2147483647"             => -2147483647
+  "nan", "-2147483648"             => none
+  "nan", "-02147483648.0"          => none
 }
 
 type Places = Int where 0 <= it <= 12

@@ -81,7 +81,8 @@ table Export | marker: Str               | variant: Str {
   float      | "-3.4028234663852886e+38" | "-3.4028234663852886E+38"
   nan        | "NaN"                     | "-nan"
   infinity   | "-INF"                    | "-inf"
-  exponent   | "-9.999e3"                | "-9.999E3"
+  exponent   | "-9.998e3"                | "-9.998E3"
+  value      | "-9.998e3"                | "-9998.0"
   unsigned   | "4294967295"              | "4294967295"
 }
 
