@@ -790,3 +790,11 @@ test "a cell that equals the marker's value is a hole, and never ground" with sc
       == CommandResult { stdout: restored.replace("-9.999e+03", "-32768") }
   })
 }
+
+test "a NODATA_value that shares its line is refused, and never ignored" with scenarios {
+  text = "ncols 3\nnrows 1\ncellsize 1{each(" ", "\r")}NODATA_value -9999\n41400 -9999 41410\n"
+  with_tool(() => {
+    expect run_command("pack - out", input: text) == refused(1, "NODATA_value needs its own line")
+    expect read_file_bytes("out") is none
+  })
+}
