@@ -43,3 +43,39 @@ test "a grid that isn't what its header says is refused" {
   expect read_text("{two_by_two}1 2147483648\n3 4") fails BadGrid.bad_cell(2, 1)
   expect read_text("{two_by_two}1 2 3 {"9".repeat(3 * window)}") fails BadGrid.bad_cell(2, 2)
 }
+
+table Break | text: Str | ends_line: Bool {
+  space     | " "       | false
+  tab       | "\t"      | false
+  cr        | "\r"      | false
+  form_feed | "\u{C}"   | false
+  lf        | "\n"      | true
+  crlf      | "\r\n"    | true
+  lf_cr     | "\n\r"    | true
+  indent    | "\n\n\t " | true
+}
+
+type Position = Int where 0 <= it <= 4
+
+test "however a header is laid out, its holes are read as holes, or it's refused" (
+  position: Position,
+  breaks: [Break; 4],
+  upper: [Bool; 12],
+) {
+  key = List.filled_by(12, at => (if upper[at] { "NODATA_VALUE" } else { "nodata_value" })[at])
+  value = each("-9999", "nan")
+  var entries: List<Text> = ["ncols 2", "nrows 1", "cellsize 1", "xllcorner 0"]
+  entries.insert(position, "{key.utf8_lossy()} {value}")
+  var text = copy entries[0]
+  for at, gap in breaks { text.add(gap.text + entries[at + 1]) }
+  Fs.files["grid"] = concat([text, "\n{value} 7\n"])
+
+  begins_line = position == 0 or breaks[position - 1].ends_line
+  var reader = open_text(io.reader("grid")) catch ascii_grid.BadHeader(problem) {
+    expect not breaks.all(gap => gap.ends_line)
+    expect "{problem}".contains("NODATA_value needs its own line") == not begins_line
+    return
+  }
+
+  expect reader.next_cells(2).map(cell => cell == reader.grid.no_data?.cell()) == [true, false]
+}
