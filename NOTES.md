@@ -25,6 +25,7 @@
 - A `NODATA_value` that isn't written as a height may be a marker, of at most 64 characters: any other decimal number, `nan` or `inf`. A number is digits, then perhaps a point with or without digits, then perhaps `e` and digits. A marker and its exponent may each have a sign, and letters may be in either case. Any other value is refused with exit code 1, and the message says what's allowed.
 - In a grid with a marker, a cell is missing when it's spelled as the marker is, ignoring letter case. For `nan` alone, the sign is ignored too. It's also missing when it's written as a height and equals the marker's value exactly, even if that's 0 or -2147483648. Every other cell has to be a height other than -2147483648, or the grid is refused with that cell's row and column, and exit code 1.
 - A release from before markers refuses an archive that has one. A grid without one gives the same archive as it did then.
+- A header with `NODATA_value` as a later word of a line is refused for that before anything else, even if another line has the key properly. Only a line feed ends a line, and words are parted by spaces, tabs, carriage returns and form feeds.
 - A text grid need not end with a line break.
 - A text grid's header has to be under 64 KiB to be packed. Without `unpack --no-data`, it's restored byte for byte. Its cells come back as plain whole numbers with one space between them, a row to a line, and with the header's line ending. If it has a marker, its missing cells come back spelled exactly as in the header.
 - `unpack --no-data` takes a whole number that fits in 32 bits, and anything else is exit code 2. In a text grid's header, only the value on the `NODATA_value` line changes, to a plain whole number, even if that takes the header past 64 KiB. A text grid without that line ignores the option.

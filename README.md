@@ -28,6 +28,8 @@ A grid is an ESRI ASCII grid, or raw little-endian signed 32-bit numbers, for wh
 
 `check` unpacks every tile and tests it, but writes nothing. It shows that the archive is intact, and doesn't look at the original, so unpack and compare as above before you delete one. The exit code is 1 for a bad grid, a damaged archive, a base that's wrong, damaged or not given, or a height that `unpack --no-data` would turn into a hole. It's 2 for a wrong command line, an output that needs `--force`, a file that can't be read or written, or a grid that changes while it's being packed.
 
+`NODATA_value` needs its own line. `pack` refuses a header that has it after another word, or after a lone carriage return that follows one. Earlier releases overlooked it there and packed the holes as heights, and their archives still unpack that way. To pack such a grid again, mend its header, and keep the old archive if later years rest on it.
+
 A text grid need not end with a line break, so **a file that's cut off inside its very last number can't be told from a whole one.** 45420 would be packed as 454, and a hole written as `-3.4e+38` could be packed as the height -3.
 
 ## Year after year
@@ -146,7 +148,7 @@ The claims stand beside the code that's named here, and the longer lemmas are in
 **Only tested**
 - That whole files are restored: their headers, the archive's header, and the tiles' way through the scratch file.
 - The flood's exact order: that it starts at the lowest cell, which cells count as touching, and the order in which they join the queues. It's compared with a plain flood on generated tiles of up to 48 x 48, and on four full ones.
-- That old archives still unpack. Three from the first release, one with a marker, one with a base and one with its marker's value as a height are kept in test/kept/, and mustn't ever be packed again. The proofs only show that today's packing and unpacking agree with each other.
+- That old archives still unpack. Three from the first release, one with a marker, one with a base, one with its marker's value as a height and two with a misplaced `NODATA_value` are kept in test/kept/, and mustn't ever be packed again. The proofs only show that today's packing and unpacking agree with each other.
 - That holes cost the same with a marker as with a number, and that a marker's archive has a header that earlier releases refuse.
 - That a missing, wrong or damaged base is refused and named, wherever it is in a chain, and that a pipe gets no wrong heights meanwhile.
 - That a base may be packed again with other marks for its holes, and that old archives can serve as bases.

@@ -15,7 +15,13 @@ type Key =
   | dx
   | dy
 
-pub type BadHeader = missing | repeated(Key) | bad_size(Key) | bad_no_data | too_long
+pub type BadHeader =
+  | missing
+  | repeated(Key)
+  | bad_size(Key)
+  | bad_no_data
+  | misplaced_no_data
+  | too_long
 
 pub BadHeader is Shown {
   fn text(self) -> LogLine {
@@ -25,6 +31,7 @@ pub BadHeader is Shown {
       :bad_size(key) => "the header needs {key.name}, from 1 to 2147483647"
       :bad_no_data =>
         "NODATA_value has to be a decimal number, nan or inf, of at most 64 characters"
+      :misplaced_no_data => "NODATA_value needs its own line"
       :too_long => "the header is longer than 64 KiB"
     }
   }
@@ -55,6 +62,17 @@ pub fn parse_header(start: [u8]) -> Grid {
     rows: length_of(values, :nrows),
     no_data: no_data_of(values),
     header: copy header,
+  }
+}
+
+// Fails if `parse_header` would overlook a NODATA_value, as a later word of one of its lines. That
+// can't refuse one itself, since it also reads the headers in old archives, which may have one.
+pub fn expect_no_misplaced_no_data(start: [u8]) {
+  for line in (start.strip_prefix(byte_order_mark) else start).split('\n') {
+    words = line.words().list()
+    first = words.first() else continue
+    if key_of(first) is none { return }
+    if words[1..].any(word => key_of(word) == :nodata_value) { fail BadHeader.misplaced_no_data }
   }
 }
 

@@ -38,7 +38,9 @@ pub fn open_raw(take input: io.Reader, grid: Grid) -> Reader { Reader { grid, in
 
 pub fn open_text(take input: io.Reader) -> Reader {
   _ = input.fill(window)
-  grid = ascii_grid.parse_header(input.buffered().first_items(window))
+  start = input.buffered().first_items(window)
+  ascii_grid.expect_no_misplaced_no_data(start)
+  grid = ascii_grid.parse_header(start)
   input.skip(grid.header.size)
   Reader { grid, input }
 }

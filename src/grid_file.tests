@@ -79,3 +79,17 @@ test "however a header is laid out, its holes are read as holes, or it's refused
 
   expect reader.next_cells(2).map(cell => cell == reader.grid.no_data?.cell()) == [true, false]
 }
+
+test "a NODATA_value is misplaced even beside a good one, but not among the cells" {
+  text = each(
+    "{two_by_two}NODATA_value 1\ndx nodata_value 0\n",
+    "{two_by_two}NODATA_value 1 NODATA_value 0\n",
+    "{two_by_two}dx 1 NODATA_value\n",
+    "\u{FEFF}dx 1 NODATA_value 0\n{two_by_two}",
+    "ncols 2\rnrows 2\rNODATA_value 0\r",
+  )
+
+  expect read_text("{text}1 2 3 4") fails ascii_grid.BadHeader.misplaced_no_data
+  expect read_text("{two_by_two}1 NODATA_value 3 4\n") fails BadGrid.bad_cell(2, 1)
+  expect read_text("{two_by_two}dx 1 nodata_values\n1 2 3 4") == [1, 2, 3, 4]
+}

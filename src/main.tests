@@ -385,6 +385,28 @@ test "an archive that has its marker's value as a height unpacks as it did, and 
   })
 }
 
+// The same release packed these, whose headers are now refused. Only the second has a hole.
+const kept_misplaced: [u8] = embed "../test/kept/misplaced.tpu"
+const kept_misplaced_marked: [u8] = embed "../test/kept/misplaced_marked.tpu"
+
+test "an archive with a misplaced NODATA_value unpacks as it did, and serves as a base"
+    with scenarios {
+  header = "ncols 3\nnrows 1\ncellsize 1 NODATA_value -9999\n"
+  (kept, text) = each(
+    (kept_misplaced, "{header}41400 -9999 41410\n"),
+    (kept_misplaced_marked, "{header}NODATA_value nan\n41400 -9999 nan\n"),
+  )
+
+  later = "ncols 3\nnrows 1\nNODATA_value -9999\n41401 -9999 41410\n"
+  with_tool(() => {
+    write_file("kept", kept)
+    expect run_command("unpack kept -") == CommandResult { stdout: text }
+    expect run_command("unpack kept - --no-data 7").stdout == text.replace("nan", "7")
+    _ = pack_ok("later --base kept", later)
+    expect run_command("unpack later - --base kept") == CommandResult { stdout: later }
+  })
+}
+
 const survey_2025 = "ncols 4\nnrows 3\ncellsize 0.5\nNODATA_value -9999\n"
   + "41400 41410 -9999 -9999\n41000 41000 41395 2147483647\n-2147483648 9999 0 41402\n"
 
