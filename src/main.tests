@@ -820,3 +820,16 @@ test "a NODATA_value that shares its line is refused, and never ignored" with sc
     expect read_file_bytes("out") is none
   })
 }
+
+const no_number =
+  "uphill: the grid was packed with no number for holes, so --no-data changed nothing\n"
+
+test "--no-data says so if a grid was packed with no number for holes" with scenarios {
+  text = "ncols 4\nnrows 2\ncellsize 0.5\n41400 41410 41420 41430\n41000 41000 0 -35\n"
+  (options, grid) = each(("", copy text.bytes), (" --columns 5 --rows 4", small_raw))
+  with_tool(() => {
+    expect pack_ok("out{options}", grid).contains("0 missing")
+    expect run_command("unpack out back --no-data -32768") == CommandResult { stderr: no_number }
+    expect bytes_of("back") == grid
+  })
+}
