@@ -833,3 +833,40 @@ test "--no-data says so if a grid was packed with no number for holes" with scen
     expect bytes_of("back") == grid
   })
 }
+
+// The same three cells. The middle one is a hole if the grid is marked.
+table Packing | options: Str                            | header: Str?              | is_marked: Bool {
+  raw         | " --columns 3 --rows 1"                 | none                      | false
+  raw_number  | " --columns 3 --rows 1 --no-data -9999" | none                      | true
+  text        | ""                                      | ""                        | false
+  text_number | ""                                      | "NODATA_value -9999\n"    | true
+  text_marker | ""                                      | "NODATA_value -9.999e3\n" | true
+}
+
+fn Packing.pack_as(self, arguments: Str) {
+  grid = if @header is some(line) {
+    concat(["ncols 3\nnrows 1\n{line}41400 -9999 41410\n"])
+  } else {
+    raw_grid.to_bytes([41400, -9999, 41410])
+  }
+
+  _ = pack_ok("{arguments}{@options}", grid)
+}
+
+test "a successful --no-data either renumbers the holes, or says that it didn't" with scenarios {
+  (packing, base) = (each(Packing.all), each(Packing.all))
+  with_tool(() => {
+    base.pack_as("base")
+    packing.pack_as("out --base base")
+    expect run_command("unpack out plain --base base") == CommandResult {}
+
+    result = run_command("unpack out back --base base --no-data 7")
+    is_unchanged = bytes_of("back") == bytes_of("plain")
+    expect is_unchanged == not packing.is_marked
+    expect result == CommandResult { stderr: if is_unchanged { no_number } else { "" } }
+
+    // A run that fails at its very end has only its failure to tell.
+    failed = run_command("unpack - failed --base base --no-data 7", input: bytes_of("out") + [0])
+    expect failed.exit_code == 1 and failed.stderr.lines().size == 1
+  })
+}
