@@ -28,7 +28,8 @@
 - A header with `NODATA_value` as a later word of a line is refused for that before anything else, even if another line has the key properly. Only a line feed ends a line, and words are parted by spaces, tabs, carriage returns and form feeds.
 - A text grid need not end with a line break.
 - A text grid's header has to be under 64 KiB to be packed. Without `unpack --no-data`, it's restored byte for byte. Its cells come back as plain whole numbers with one space between them, a row to a line, and with the header's line ending. If it has a marker, its missing cells come back spelled exactly as in the header.
-- `unpack --no-data` takes a whole number that fits in 32 bits, and anything else is exit code 2. In a text grid's header, only the value on the `NODATA_value` line changes, to a plain whole number, even if that takes the header past 64 KiB. A text grid without that line ignores the option.
+- `unpack --no-data` takes a whole number that fits in 32 bits, and anything else is exit code 2. In a text grid's header, only the value on the `NODATA_value` line changes, to a plain whole number, even if that takes the header past 64 KiB. A text grid without that line comes out unchanged, whatever its heights.
+- The warning about `no number for holes` goes by the archive that's unpacked, and not by its bases. It comes after the output, and not from a run that fails.
 - If any other grid has a height that equals that number, `unpack` refuses with exit code 1, even if no cell is missing. The message has the row and column of the first such height in the first tile that has one. A pipe may have had the header and some earlier rows by then.
 - The flood spreads to all eight touching cells. Of equal cells, it spreads first from the one that it reached first. It doesn't cross holes, and starts again at the first cell in row order that they cut off.
 - If both orders come to the same size, the tile uses row order. If it's the same size with the base as alone, it's packed alone.

@@ -89,9 +89,11 @@ A grid unpacks with its holes marked as they came. If your tool expects a certai
 
     uphill unpack 2026.tpu model.asc --base 2025.tpu --no-data -9999
 
-It's a whole number that fits in 32 bits. Each missing cell is written as that number, in a text grid or a raw one, whether it was packed with a number or a marker. In a text grid's header, the value on the `NODATA_value` line becomes that number, and no other byte changes. A text grid without that line has no missing cells, and comes out as it does without the option.
+It's a whole number that fits in 32 bits. Each missing cell is written as that number, in a text grid or a raw one, whether it was packed with a number or a marker. In a text grid's header, the value on the `NODATA_value` line becomes that number, and no other byte changes.
 
-**Any other grid is refused if one of its heights equals the number,** since that height would become a hole. The message has its row and column, and the exit code is 1. Choose a number that no ground can have: 0 is often a real height.
+A grid that was packed with neither a number nor a marker has no missing cells, so the option changes nothing. `unpack` then says on standard error that it was packed with `no number for holes`, and still exits with 0. If it's a text grid, which means one without a `NODATA_value` line, it comes out unchanged whatever its heights, even one that equals the number.
+
+**Any other grid is refused if one of its heights equals the number,** since that height would become a hole. That goes for any raw grid too, even one that was packed without `--no-data`. The message has its row and column, and the exit code is 1. Choose a number that no ground can have: 0 is often a real height.
 
 If you pack such a raw grid again, give `pack` the new number.
 
@@ -137,7 +139,7 @@ The claims stand beside the code that's named here, and the longer lemmas are in
 - **A base's fingerprint takes in all of a tile's heights and holes, and nothing else,** such as how the holes are marked (`only_heights_and_holes_count`). That it covers every tile, and that a wrong one is refused, are only tested.
 - **A height reads back from the number that's written for it,** as text or as raw bytes. A number in text is never rounded or cut down to fit (ascii_grid.stet, raw_grid.stet).
 - **With a marker, a cell is read as a hole exactly when it's spelled as one, or is written as a height and equals the value that was worked out for the marker** (`Marker.read`). Each hole and each height that's packed today reads back from the text that's written for it (`packed_word_reads_back`, `ascii_grid.Writer.write`). Which values count as markers, and working out a marker's value, are only tested.
-- **`unpack --no-data` gives each of a tile's holes that number, and leaves its heights alone.** It refuses the tile exactly when a height equals the number (`renumber`). A text grid without a `NODATA_value` line skips this, so it can come out with such a height. That every other grid goes through it, the header's new value, and the row and column in the message are only tested.
+- **`unpack --no-data` gives each of a tile's holes that number, and leaves its heights alone.** It refuses the tile exactly when a height equals the number (`renumber`). A text grid without a `NODATA_value` line skips this, so it can come out with such a height. That every other grid goes through it, the header's new value, the row and column in the message, and the warning that there's no number for holes are only tested.
 
 **Checked on every run**
 - A tile's cells have to match a CRC-32 of the original cells before they're written. The checksums are chained, so a tile that's missing or out of place is caught too. Random damage has about one chance in four billion of passing.

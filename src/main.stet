@@ -99,6 +99,11 @@ fn unpack(from: cli.FileOrDash, to: cli.FileOrDash, options: UnpackOptions) {
   input = open_input(from, bases, to.path(), options.force)
   var source = Chain(archive.open(input.reader()), bases)
   io.save_or_print(to.path(), add => packing.unpack(edit source, options.no_data, add))
+  if options.no_data is not none and source.grid().no_data is none {
+    io.print_error(
+      "uphill: the grid was packed with no number for holes, so --no-data changed nothing"
+    )
+  }
 }
 
 fn check(from: cli.FileOrDash, options: BaseOptions) {

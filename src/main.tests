@@ -608,7 +608,8 @@ test "--no-data gives a text grid's holes and header that number, with a base to
     + "41403 -9999 41419 -9999\r\n-9999 41090 0 -35\r\n"
   with_tool(() => {
     expect pack_ok("2025.tpu", first).contains("0 missing")
-    expect run_command("unpack 2025.tpu - --no-data -9999") == CommandResult { stdout: first }
+    expect run_command("unpack 2025.tpu - --no-data -9999")
+      == CommandResult { stdout: first, stderr: no_number }
     expect pack_ok("2026.tpu --base 2025.tpu", second).contains("3 missing")
     expect run_command("unpack 2026.tpu - --base 2025.tpu --no-data -9999")
       == CommandResult { stdout: restored }
@@ -675,7 +676,8 @@ test "a text grid without NODATA_value ignores --no-data, even if a height has i
   text = "ncols 2\nnrows 1\n-9999 0\n"
   with_tool(() => {
     _ = pack_ok("out", text)
-    expect run_command("unpack out - --no-data -9999") == CommandResult { stdout: text }
+    expect run_command("unpack out - --no-data -9999")
+      == CommandResult { stdout: text, stderr: no_number }
   })
 }
 
