@@ -32,3 +32,23 @@ for change in write_over cut_short; do
   expect_refusal pack_redirected /dev/stdin
   expect_refusal pack_writable /dev/stdin
 done
+
+# So is an archive or a base that has a shorter one copied over it while it's being read.
+size='--columns 256 --rows 2048'
+"$PROGRAM" pack last_year.raw intact.tpu $size
+"$PROGRAM" pack last_year.raw later.tpu $size --base intact.tpu
+
+# The output doesn't fit in a pipe either. Takes the arguments.
+expect_blame() {
+  cp intact.tpu x.tpu
+  touch -t 200001010000 x.tpu
+  { code=0; "$PROGRAM" "$@" 2> message || code=$?; echo "$code" > code; } |
+    { dd bs=100000 count=1 iflag=fullblock 2> /dev/null; cp later.tpu x.tpu; cat; } > /dev/null
+
+  test "$(cat code)" = 2
+  test "$(cat message)" = 'uphill: "x.tpu": it changed while it was being read'
+}
+
+expect_blame unpack x.tpu -
+expect_blame unpack later.tpu - --base x.tpu
+expect_blame pack this_year.raw - $size --base x.tpu
