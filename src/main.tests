@@ -242,19 +242,24 @@ fn output_for(command: Str, input: [u8]) -> List<u8> {
   read_file_bytes("out") else panic("it was just written")
 }
 
-// Writes over a command's input just before each of its file operations in turn. Returns each run's
+// Writes over a file just before each of a command's file operations in turn. Returns each run's
 // result, and what's in its output afterward.
-fn runs_with_change(command: Str, before: [u8], after: [u8]) -> List<(CommandResult, List<u8>)> {
+fn runs_with_change(
+  command: Str,
+  name: Str,
+  before: [u8],
+  after: [u8],
+) -> List<(CommandResult, List<u8>)> {
   var runs = List<(CommandResult, List<u8>)>()
   loop {
-    write_file("in", before)
+    write_file(name, before)
     write_file("out", "old")
     _ = tasks.sleep(1s)  // so that the file's time changes
     (result, change) = sim.pause_at_file_operation(
       runs.size + 1,
       1m,
-      () => run_command("{command} in out --force"),
-      _ => write_file("in", after),
+      () => run_command(command),
+      _ => write_file(name, after),
     )
 
     runs.push((result, read_file_bytes("out") else panic("it's never removed")))
@@ -265,7 +270,7 @@ fn runs_with_change(command: Str, before: [u8], after: [u8]) -> List<(CommandRes
 // Returns the results of the runs that were refused.
 fn expect_no_mixture(command: Str, before: [u8], after: [u8]) -> List<CommandResult> {
   whole_outputs = [output_for(command, before), output_for(command, after)]
-  runs = runs_with_change(command, before, after)
+  runs = runs_with_change("{command} in out --force", "in", before, after)
   var refusals = List<CommandResult>()
   for (result, output) in runs {
     if result.exit_code == 0 {
@@ -302,8 +307,9 @@ test "a grid that's made bad during a pack is refused for changing" with scenari
   after = each(before.replace("ncols", "NULLS"), before.replace("100\n", "1.5\n"))
   with_tool(() => {
     // A change that leaves a good grid shows which runs should notice one.
-    if_good = runs_with_change("pack", before, long_text(200)).map(run => run.0 == changed)
-    expect runs_with_change("pack", before, after).map(run => run.0 == changed) == if_good
+    command = "pack in out --force"
+    if_good = runs_with_change(command, "in", before, long_text(200)).map(run => run.0 == changed)
+    expect runs_with_change(command, "in", before, after).map(run => run.0 == changed) == if_good
   })
 }
 
@@ -313,6 +319,44 @@ test "whenever an archive changes, it unpacks to the old grid or the new one" wi
   with_tool(() => {
     (before, after) = (output_for(pack_noise, noise[..8192]), output_for(pack_noise, noise[8192..]))
     _ = expect_no_mixture("unpack", before, after)
+  })
+}
+
+// Three tiles of 256 x 2. Most seeds give an archive that's too long to be read in one go.
+fn noisy_grid(seed: Int) -> List<u8> {
+  List.filled_by(4 * 768 * 2, at => u8.wrap(crc.crc32(0, "{seed} {at * at}")))
+}
+
+type Replacement = nothing | shorter | similar | longer
+
+test "whenever an archive or a base is written over, no other fault is blamed" with scenarios {
+  (raw, bases) = ("--columns 768 --rows 2", ["", " --base a", " --base a --base b"])
+  command = each(
+    "check c{bases[2]}",
+    "unpack c out --force{bases[2]}",
+    "pack grid out --force {raw}{bases[2]} --base c",
+  )
+
+  (year, replacement) = (each(0..3), each(Replacement.all))
+  names = ["a", "b", "c"]
+  with_tool(() => {
+    for at, name in names { _ = pack_ok("{name} {raw}{bases[at]}", noisy_grid(at)) }
+    write_file("grid", noisy_grid(3))
+    match replacement {
+      :nothing => write_file("new", "")
+      :shorter => _ = pack_ok("new {raw}", List.filled(4 * 768 * 2, u8(0)))
+      :similar => _ = pack_ok("new {raw}{bases[year]}", noisy_grid(4))
+      :longer => _ = pack_ok("new --columns 768 --rows 4", noisy_grid(4) + noisy_grid(5))
+    }
+
+    // The change comes first in time to be missed, then during the reading, and then too late.
+    runs = runs_with_change(command, names[year], bytes_of(names[year]), bytes_of("new"))
+    var outcomes = copy runs
+    outcomes.dedup()
+    refusal = refused(2, "\"{names[year]}\": it changed while it was being read")
+    expect outcomes.last()?.0.exit_code == 0
+    expect outcomes.filter(run => run != outcomes[0] and run != outcomes.last())
+      == [(refusal, copy "old".bytes)]
   })
 }
 
