@@ -38,6 +38,7 @@
 - A standard stream needs no `--force`, even if it leads to a file. It's known by its name: `-`, /dev/stdout, /dev/stderr, 1 or 2 in /dev/fd or /proc/self/fd, or a link straight to one of those. Another descriptor, such as /dev/fd/5, is refused if its file isn't empty, even with `--force`.
 - A kill or a power cut can leave an unfinished output beside the old one, under a hidden name that ends in `.saving~`. It's safe to delete.
 - A grid that's written to while it's being packed is refused, with exit code 2 and a message that names the file and says that it changed, even if the change also made it a bad grid. That's judged by its size and time, so it misses a change that keeps both. One that's renamed or deleted meanwhile is packed as it was.
+- An archive or a base that can't be read through, or seems damaged or wrong, is said to have changed if its size or time has since it was opened. That's exit code 2. One that passes every check is accepted, even if it has changed.
 - A pipe gets output as it's made. If `pack` refuses a grid, what it has sent is an archive that's cut short, which `check` and `unpack` refuse. If `unpack` fails, the rows that it has sent are right, but may not be all of them.
 - A damaged archive is refused whole. Its good tiles aren't salvaged. Damage that changes no cell, as in a stream's last few bits, isn't noticed.
 - An archive that's packed with a base needs it even if no tile uses it, and every cell of the base is compared.

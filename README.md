@@ -26,7 +26,7 @@ A grid is an ESRI ASCII grid, or raw little-endian signed 32-bit numbers, for wh
 
 **`pack` and `unpack` refuse to replace a file that isn't empty, unless you give `--force`,** whether it's named directly or by a link. Even then they never replace the input or a base. Empty files, standard output, pipes and devices need no `--force`. The output is looked at once, before any work, so a file that's put there during the run is replaced. And a shell's `> FILE` empties the file before `uphill` can look.
 
-`check` unpacks every tile and tests it, but writes nothing. It shows that the archive is intact, and doesn't look at the original, so unpack and compare as above before you delete one. The exit code is 1 for a bad grid, a damaged archive, a base that's wrong, damaged or not given, or a height that `unpack --no-data` would turn into a hole. It's 2 for a wrong command line, an output that needs `--force`, a file that can't be read or written, or a grid that changes while it's being packed.
+`check` unpacks every tile and tests it, but writes nothing. It shows that the archive is intact, and doesn't look at the original, so unpack and compare as above before you delete one. The exit code is 1 for a bad grid, a damaged archive, a base that's wrong, damaged or not given, or a height that `unpack --no-data` would turn into a hole. It's 2 for a wrong command line, an output that needs `--force`, a file that can't be read or written, a grid that changes while it's being packed, or an archive or a base that can't be read through because it changes meanwhile.
 
 `NODATA_value` needs its own line. `pack` refuses a header that has it after another word, or after a lone carriage return that follows one. Earlier releases overlooked it there and packed the holes as heights, and their archives still unpack that way. To pack such a grid again, mend its header, and keep the old archive if later years rest on it.
 
@@ -159,4 +159,4 @@ The claims stand beside the code that's named here, and the longer lemmas are in
 - That an archive with a flipped bit, or cut short, never gives wrong heights or a crash.
 - That a failure, a signal or a power cut leaves the old output or the whole new one, and that a refused grid never leaves a whole archive in a pipe.
 - That an output never replaces its input or a base, by any name or redirection (test/same_file.sh), and without `--force` replaces no file that has anything in it (test/force.sh, and generated runs).
-- That an input which is written over during a run never gives a mixture of the old and the new, and that `pack` then says that it changed.
+- That an input which is written over during a run never gives a mixture of the old and the new, and that the message then names the grid, the archive or the base, and says that it changed.

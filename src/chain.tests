@@ -31,7 +31,7 @@ fn pack_as(name: Str, shape: Shape, cells: [i32], bases: [Text]) {
 
 // Whatever happens, the cells that are sent have to be right.
 fn unpack_to(cells: [i32], name: Str, bases: [Text]) {
-  var source = Chain(archive.open(io.reader("./{name}")), paths(bases)), sent = List<u8>()
+  var source = Chain.open(Input.open("./{name}"), paths(bases)), sent = List<u8>()
   expected = raw_grid.to_bytes(cells)
   packing.unpack(edit source, none, bytes => {
     sent.extend(bytes)

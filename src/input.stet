@@ -2,12 +2,15 @@
 import io
 
 pub type Input {
-  path: Path,
+  pub readonly path: Path,
   file: io.File?,  // none if standard input can only be read in order
   opened_as: io.Stat?,
 }
 
-pub data Changed { name: Text }
+// A grid is packed, and an archive is read.
+pub type Use = packed | read
+
+pub data Changed { name: Text, while_being: Use }
 
 // No path means standard input.
 pub fn Input.open(path: Path?) -> Input {
@@ -40,8 +43,8 @@ fn is_output(file: io.Stat?, output: Path?) -> Bool {
 }
 
 // Fails if this is a regular file, and its size or time has changed since it was opened.
-pub fn Input.expect_unchanged(self) {
+pub fn Input.expect_unchanged(self, while_being: Use) {
   if @opened_as is some(first) and first.kind is :file and @stat() != first {
-    fail Changed { name: "{@path}" }
+    fail Changed { name: "{@path}", while_being }
   }
 }

@@ -70,7 +70,7 @@ fn pack(from: cli.FileOrDash, to: cli.FileOrDash, options: PackOptions) {
   pack_input(input, to, options, bases) catch failure {
     // A change may first show as a bad grid, or as `busy`, which means that a read fell short.
     if failure is ascii_grid.BadHeader(_) | grid_file.BadGrid(_) | io.Error { reason: :busy, .. } {
-      input.expect_unchanged()
+      input.expect_unchanged(:packed)
     }
 
     fail failure
@@ -83,7 +83,7 @@ fn pack_input(input: Input, to: cli.FileOrDash, options: PackOptions, bases: [Pa
   io.save_or_print(to.path(), add => {
     savings = packing.pack(edit source, edit base, bytes => {
       // A grid has no checksum, so nothing else would notice if it became a mixture of two.
-      input.expect_unchanged()
+      input.expect_unchanged(:packed)
       add(bytes)
     })
 
@@ -97,7 +97,7 @@ fn pack_input(input: Input, to: cli.FileOrDash, options: PackOptions, bases: [Pa
 fn unpack(from: cli.FileOrDash, to: cli.FileOrDash, options: UnpackOptions) {
   bases = options.base.map(file => file.path())
   input = open_input(from, bases, to.path(), options.force)
-  var source = Chain(archive.open(input.reader()), bases)
+  var source = Chain.open(input, bases)
   io.save_or_print(to.path(), add => packing.unpack(edit source, options.no_data, add))
   if options.no_data is not none and source.grid().no_data is none {
     io.print_error(
@@ -109,7 +109,7 @@ fn unpack(from: cli.FileOrDash, to: cli.FileOrDash, options: UnpackOptions) {
 fn check(from: cli.FileOrDash, options: BaseOptions) {
   bases = options.base.map(file => file.path())
   input = open_input(from, bases, none)
-  var source = Chain(archive.open(input.reader()), bases)
+  var source = Chain.open(input, bases)
   packing.check(edit source)
   io.write_stdout("ok: {source.grid().columns} x {source.grid().rows} cells\n")
 }
@@ -140,7 +140,10 @@ fn run_and_report(command: Command) -> u8 {
         )
       }
       Changed(file) => {
-        io.report(2, "uphill: {quoted_line(file.name)}: it changed while it was being packed")
+        io.report(
+          2,
+          "uphill: {quoted_line(file.name)}: it changed while it was being {file.while_being.name}",
+        )
       }
       io.Error(problem) => io.report(2, "uphill: {problem}")
     }

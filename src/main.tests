@@ -322,7 +322,7 @@ test "whenever an archive changes, it unpacks to the old grid or the new one" wi
   })
 }
 
-// Three tiles of 256 x 2. Most seeds give an archive that's too long to be read in one go.
+// Three tiles of 256 x 2. Its archive is too long to be read in one go.
 fn noisy_grid(seed: Int) -> List<u8> {
   List.filled_by(4 * 768 * 2, at => u8.wrap(crc.crc32(0, "{seed} {at * at}")))
 }
@@ -357,6 +357,26 @@ test "whenever an archive or a base is written over, no other fault is blamed" w
     expect outcomes.last()?.0.exit_code == 0
     expect outcomes.filter(run => run != outcomes[0] and run != outcomes.last())
       == [(refusal, copy "old".bytes)]
+  })
+}
+
+// What's read is then a whole archive, which passes its own checksums.
+test "a base that's written over with one that begins the same way has changed" with scenarios {
+  raw = "--columns 768 --rows 2"
+  var other = noisy_grid(0)
+  other[other.size - 4] ^= 1
+  with_tool(() => {
+    _ = pack_ok("base {raw}", noisy_grid(0))
+    _ = pack_ok("new {raw}", other)
+    _ = pack_ok("later {raw} --base base", noisy_grid(1))
+    runs = runs_with_change("check later --base base", "base", bytes_of("base"), bytes_of("new"))
+    var results = runs.map(run => run.0)
+    results.dedup()
+    expect results == [
+      wrong_base("base"),
+      refused(2, "\"base\": it changed while it was being read"),
+      CommandResult { stdout: "ok: 768 x 2 cells\n" },
+    ]
   })
 }
 

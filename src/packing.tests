@@ -1,5 +1,6 @@
 import system { FakeDisk, FakeEnv }
 import unix
+import ./input { Input }
 import ./renumbering
 import ./terrain { Landscape, hole }
 
@@ -26,8 +27,7 @@ fn pack_to_pipe(grid: Grid, is_text: Bool) -> (Bool, List<u8>) {
 
 fn passes_check(bytes: [u8]) -> Bool {
   Fs.files["archive"] = copy bytes
-  reader = archive.open(io.reader("archive")) catch archive.Damaged(_) { return false }
-  var source = Chain(reader, [])
+  var source = Chain.open(Input.open("archive"), []) catch archive.Damaged(_) { return false }
   check(edit source) catch archive.Damaged(_) { return false }
   true
 }
@@ -72,7 +72,7 @@ fn pack_text(text: [u8]) -> List<u8> {
 
 fn unpack_bytes(bytes: [u8], no_data: i32? = none) -> List<u8> {
   Fs.files["archive"] = copy bytes
-  var source = Chain(archive.open(io.reader("archive")), []), written = List<u8>()
+  var source = Chain.open(Input.open("archive"), []), written = List<u8>()
   unpack(edit source, no_data, text => written.extend(text))
   written
 }
