@@ -1,15 +1,14 @@
 # Notes
 
 ## Open questions
-- What should `unpack --no-data N` do if a height is N? The ticket has heights written as they are, but that one would then be a hole, against rule 1. So it's refused, as described below. That goes for a raw grid that was packed without `--no-data` too, since whatever reads it will take N for a hole.
-- A text grid without a `NODATA_value` line comes out as it does without the option, as the ticket says, even if a height is N. Nothing in that file calls N a hole, but a tool that assumes so would misread it. Should it be refused too?
+None.
 
 ## Rules that must always hold
 1. Every height and every missing cell is restored exactly. A hole never comes back as a height, nor a height as a hole.
 2. The flood always expands from the lowest cell known so far, and cells of equal height are visited in the same order when packing and unpacking.
 3. A tile uses flood order only when that comes out smaller than row order, and the savings reported are real.
 4. A damaged archive is refused, and never unpacked to wrong heights.
-5. A run that fails leaves my files as they were.
+5. A run that fails leaves my files as they were. The one exception is an error that the disk reports just after the output is put in place, which leaves the whole new file.
 6. However large the grid is, only one tile of it is in memory, and one from each base.
 7. Every archive that's been written so far unpacks as it did, and can serve as a base.
 8. A wrong, missing or damaged base is refused, and never gives wrong heights.
@@ -26,11 +25,11 @@
 - In a grid with a marker, a cell is missing when it's spelled as the marker is, ignoring letter case. For `nan` alone, the sign is ignored too. It's also missing when it's written as a height and equals the marker's value exactly, even if that's 0 or -2147483648. Every other cell has to be a height other than -2147483648, or the grid is refused with that cell's row and column, and exit code 1.
 - A release from before markers refuses an archive that has one. A grid without one gives the same archive as it did then.
 - A header with `NODATA_value` as a later word of a line is refused for that before anything else, even if another line has the key properly. Only a line feed ends a line, and words are parted by spaces, tabs, carriage returns and form feeds.
-- A text grid need not end with a line break.
+- A text grid need not end with a line break, and gets no warning if it doesn't.
 - A text grid's header has to be under 64 KiB to be packed. Without `unpack --no-data`, it's restored byte for byte. Its cells come back as plain whole numbers with one space between them, a row to a line, and with the header's line ending. If it has a marker, its missing cells come back spelled exactly as in the header.
 - `unpack --no-data` takes a whole number that fits in 32 bits, and anything else is exit code 2. In a text grid's header, only the value on the `NODATA_value` line changes, to a plain whole number, even if that takes the header past 64 KiB. A text grid without that line comes out unchanged, whatever its heights.
 - The warning about `no number for holes` goes by the archive that's unpacked, and not by its bases. It comes after the output, and not from a run that fails.
-- If any other grid has a height that equals that number, `unpack` refuses with exit code 1, even if no cell is missing. The message has the row and column of the first such height in the first tile that has one. A pipe may have had the header and some earlier rows by then.
+- If a raw grid, or a text grid with a `NODATA_value` line, has a height that equals `unpack`'s `--no-data`, `unpack` refuses with exit code 1, even if no cell is missing. The message has the row and column of the first such height in the first tile that has one. A pipe may have had the header and some earlier rows by then.
 - The flood spreads to all eight touching cells. Of equal cells, it spreads first from the one that it reached first. It doesn't cross holes, and starts again at the first cell in row order that they cut off.
 - If both orders come to the same size, the tile uses row order. If it's the same size with the base as alone, it's packed alone.
 - In a tile that uses the base, cells that the base has too are flooded by their change in height. Those that are holes in the base come after them, and are flooded by their height.
@@ -39,7 +38,7 @@
 - A kill or a power cut can leave an unfinished output beside the old one, under a hidden name that ends in `.saving~`. It's safe to delete.
 - A grid that's written to while it's being packed is refused, with exit code 2 and a message that names the file and says that it changed, even if the change also made it a bad grid. That's judged by its size and time, so it misses a change that keeps both. One that's renamed or deleted meanwhile is packed as it was.
 - An archive or a base that can't be read through, or seems damaged or wrong, is said to have changed if its size or time has since it was opened. That's exit code 2. One that passes every check is accepted, even if it has changed.
-- A pipe gets output as it's made. If `pack` refuses a grid, what it has sent is an archive that's cut short, which `check` and `unpack` refuse. If `unpack` fails, the rows that it has sent are right, but may not be all of them.
+- A pipe gets output as it's made. If `pack` refuses a grid, what it has sent is an archive that's cut short, which `check` and `unpack` refuse. If `unpack` fails, the cells that it has sent are right, but may not be all of them, and a named pipe may have part of a row.
 - A damaged archive is refused whole. Its good tiles aren't salvaged. Damage that changes no cell, as in a stream's last few bits, isn't noticed.
 - An archive that's packed with a base needs it even if no tile uses it, and every cell of the base is compared.
 - A base that isn't needed is never opened, so it may be damaged or not exist. One that's needed and named, but can't be opened, is exit code 2 like any other file. Exit code 1 for a missing base means that too few were named.

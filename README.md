@@ -1,6 +1,6 @@
 # Terrain Packed Uphill
 
-`uphill` packs grids of heights in whole millimeters, without loss. It visits cells in the order that rising water would, and predicts each from the slope that it has already seen. Flat water and unsurveyed holes cost almost nothing. Each tile of 256 x 256 cells is also packed in plain row order, and the smaller result is kept. A survey can be packed against last year's, and then pays only for what has changed.
+`uphill` packs grids of heights in whole millimeters, without loss. It visits cells in the order that rising water would, and predicts each from the slope that it has already seen. Flat water and unsurveyed holes cost almost nothing. Each tile of 256 x 256 cells is also packed in plain row order, and the smaller result is kept. A survey can be packed against last year's, and then ground that hasn't changed costs almost nothing too.
 
 ## Try it
 
@@ -30,7 +30,11 @@ A grid is an ESRI ASCII grid, or raw little-endian signed 32-bit numbers, for wh
 
 `NODATA_value` needs its own line. `pack` refuses a header that has it after another word, or after a lone carriage return that follows one. Earlier releases overlooked it there and packed the holes as heights, and their archives still unpack that way. To pack such a grid again, mend its header, and keep the old archive if later years rest on it.
 
-A text grid need not end with a line break, so **a file that's cut off inside its very last number can't be told from a whole one.** 45420 would be packed as 454, and a hole written as `-3.4e+38` could be packed as the height -3.
+A text grid need not end with a line break, so **a file that's cut off inside its very last number can't be told from a whole one,** and there's no warning. 45420 would be packed as 454, and a hole written as `-3.4e+38` could be packed as the height -3.
+
+A file is judged to have changed by its size and time. So a grid that's written over during `pack`, and keeps both, can give an archive that's a mixture of the two.
+
+A run that fails leaves your files as they were, with one exception. If the disk reports an error just after the output is put in place, the run fails and the whole new file stays. A pipe gets output as it's made, so a failed `unpack` may leave it with only some rows, and a named pipe with part of a row.
 
 ## Year after year
 
@@ -56,6 +60,8 @@ This is the report for the demo's survey, with a fifth of its rows changed:
     alone      335,305 bytes, 5.59 bits a cell
 
 `row order` is this archive's size with every tile alone in plain row order, and `alone` is the size of the archive that `pack` would write without a base. A tile uses the base only if that's smaller. If none does, the archive is 38 bytes and the base's name larger than `alone`, and still needs its base.
+
+Water that covers the base's dry ground isn't cheap, since its change in height is as rough as that ground was. It can cost as much as without a base.
 
 If a base isn't given, the message has the name that it had at packing. One with any other height or hole is refused as a `wrong base`, and a damaged one as `damaged`. A release from before bases says that an archive which needs one isn't an uphill archive. Unpack it with this one.
 

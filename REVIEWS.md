@@ -1,5 +1,7 @@
 # Reviews
 
+The owner has since decided all nine questions below. Questions 1, 2, 4 and 7 led to fixes, and the rest stay as limits. README.md and NOTES.md say what holds today.
+
 ## 2027-01-08, of 44eee2a
 
 **No bug was found.** The gaps below are for the owner to decide.
