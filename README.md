@@ -83,7 +83,7 @@ A text grid's `NODATA_value` can be a whole number that fits in 32 bits, or else
 - A cell is missing if it's spelled as the marker is, in either case. For `nan` alone, the sign is ignored too. It comes back spelled as in the header, unless you give `unpack` a `--no-data`.
 - A cell that's written as a height is missing too if it equals the marker's value exactly, and comes back as the other holes do. So `-9999` and `-9999.0` are holes under `-9.999e+03`, but heights under `-9.9990001e+03`.
 - Every other cell has to be a height in whole millimeters. So any other spelling is refused, such as `-9.999e3` under `-9.999e+03`.
-- **The height -2147483648 is refused,** since other tools use it for holes. Other grids may have it.
+- **The height -2147483648 is refused,** since other tools use it for holes. If it's the marker's value, it's a hole. Other grids may have it.
 
 **Earlier releases packed a cell such as `-9999` under `-9.999e+03` as a height, and their archives still unpack that way.** To make those cells holes, unpack without `--no-data` and pack again. But keep the old archive if later years rest on it, since the new one is a different base. To retire a year and keep it the same base, unpack it with a `--no-data` that no height has.
 
