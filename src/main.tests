@@ -12,7 +12,7 @@ import ./tile { Tile }
 import ./tile_codec
 
 const small_raw = valley(5, 4).bytes()
-const pack_small = "pack small.raw out --columns 5 --rows 4 --no-data -9999"
+const small_text = "ncols 3\nnrows 2\ncellsize 0.5\nNODATA_value -9999\n41400 41400 -9999\n-5 0 7\n"
 
 fn with_tool(scene: fn()) {
   scenarios.run(main, autostart: false, files: [("small.raw", small_raw)], scene)
@@ -22,6 +22,15 @@ fn refused(exit_code: Int, message: Str) -> CommandResult {
   CommandResult { exit_code, stderr: "uphill: {message}\n" }
 }
 
+// Packs a grid from standard input, and returns the report.
+fn pack_ok(arguments: Str, grid: [u8]) -> Text {
+  result = run_command("pack - {arguments}", input: grid)
+  expect result.exit_code == 0 and result.stdout == ""
+  result.stderr
+}
+
+fn bytes_of(name: Str) -> List<u8> { read_file_bytes(name) else panic("it was just written") }
+
 test "a raw grid is restored, whatever its edges cut off" with scenarios {
   (columns, rows) = each((1, 1), (256, 2), (257, 3), (2, 256), (3, 513), (258, 257))
   bytes = raw_grid.to_bytes(List.filled_by(columns * rows, at => i32(at * 7 % 10_007 - 9999)))
@@ -30,23 +39,21 @@ test "a raw grid is restored, whatever its edges cut off" with scenarios {
     expect run_command("pack in out --columns {columns} --rows {rows} --no-data -9999").exit_code
       == 0
     expect run_command("unpack out back") == CommandResult {}
-    expect read_file_bytes("back") == bytes
+    expect bytes_of("back") == bytes
   })
 }
-
-const small_text = "ncols 3\nnrows 2\ncellsize 0.5\nNODATA_value -9999\n41400 41400 -9999\n-5 0 7\n"
 
 test "a text grid is restored" with scenarios {
   text = each(small_text, "NCOLS 2\r\nNROWS 2\r\n-2147483648 2147483647\r\n-9999 0\r\n")
   with_tool(() => {
-    expect run_command("pack - out", input: text).exit_code == 0
+    _ = pack_ok("out", text)
     expect run_command("unpack out -") == CommandResult { stdout: text }
   })
 }
 
 test "a text grid keeps its heights, but not its spacing" with scenarios {
   with_tool(() => {
-    expect run_command("pack - out", input: "ncols  2\nnrows  2\n +1.0\t02\n\n3\n4").exit_code == 0
+    _ = pack_ok("out", "ncols  2\nnrows  2\n +1.0\t02\n\n3\n4")
     expect run_command("unpack out -").stdout == "ncols  2\nnrows  2\n1 2\n3 4\n"
   })
 }
@@ -80,8 +87,7 @@ test "a floating-point export is restored, with its holes spelled as in its head
   )
 
   with_tool(() => {
-    packed = run_command("pack - out", input: header + cells)
-    expect packed.exit_code == 0 and packed.stdout == "" and packed.stderr.starts_with(report)
+    expect pack_ok("out", header + cells).starts_with(report)
     expect run_command("check out").exit_code == 0
     expect run_command("unpack out -") == CommandResult { stdout: header + restored }
   })
@@ -118,9 +124,8 @@ test "the report compares the archive's real size with row order's" with scenari
   tile = valley(128, 128)
   size_by_rows = 23 + 9 + tile_codec.encode(tile, :rows).size
   with_tool(() => {
-    write_file("in", tile.bytes())
-    report = run_command("pack in out --columns 128 --rows 128 --no-data -9999").stderr
-    size = read_file_bytes("out")?.size else panic("it was just packed")
+    report = pack_ok("out --columns 128 --rows 128 --no-data -9999", tile.bytes())
+    size = bytes_of("out").size
     expect report.starts_with("cells      128 x 128, 45 missing\ntiles      1, 1 in flood order\n")
     expect report.contains("row order  {size_by_rows.with_commas()} bytes")
     expect report.contains("packed     {size.with_commas()} bytes")
@@ -167,9 +172,8 @@ test "each tile of an archive is in its smaller order, and the report adds them 
 
   expect expected.map(record => record.0) == [1, 0, 0, 1]
   with_tool(() => {
-    write_file("in", grid_of_four(tiles))
-    report = run_command("pack in out --columns 356 --rows 356 --no-data -9999").stderr
-    bytes = read_file_bytes("out") else panic("it was just packed")
+    report = pack_ok("out --columns 356 --rows 356 --no-data -9999", grid_of_four(tiles))
+    bytes = bytes_of("out")
     expect records_of(bytes) == expected
     expect report.starts_with("cells      356 x 356, 25,690 missing\n")
     expect report.contains("tiles      4, 2 in flood order\n")
@@ -186,16 +190,16 @@ test "a raw grid of the wrong size is refused, and the old archive is kept" with
       == refused(1, "there are too few cells for 5 x 5")
     expect run_command("pack small.raw out --columns 5 --rows 3 --force")
       == refused(1, "there's more after the 5 x 3 cells")
-    expect read_file_bytes("out") == "old".bytes
+    expect bytes_of("out") == "old".bytes
   })
 }
 
 test "a damaged archive fails its check, and unpacks to nothing" with scenarios {
   with_tool(() => {
-    expect run_command(pack_small).exit_code == 0
+    _ = pack_ok("out --columns 5 --rows 4 --no-data -9999", small_raw)
     expect run_command("check out") == CommandResult { stdout: "ok: 5 x 4 cells\n" }
 
-    var bytes = read_file_bytes("out") else panic("it was just packed")
+    var bytes = bytes_of("out")
     expect run_command("check -", input: bytes[..40]) == refused(1, "the archive is cut short")
     expect run_command("check -", input: bytes + [0]).exit_code == 1
     expect run_command("unpack - back", input: bytes + [0]).exit_code == 1
@@ -222,15 +226,15 @@ test "mistakes on the command line exit with 2" with scenarios {
 
 test "whatever fails, an output is the old file or the whole new one" with scenarios {
   command = each(
-    pack_small,
+    "pack small.raw out --columns 5 --rows 4 --no-data -9999",
     "unpack packed out",
     "pack small.raw out --columns 4 --rows 5 --base packed",
     "unpack based out --base packed",
   )
 
   with_tool(() => {
-    expect run_command("pack small.raw packed --columns 4 --rows 5").exit_code == 0
-    expect run_command("pack small.raw based --columns 4 --rows 5 --base packed").exit_code == 0
+    _ = pack_ok("packed --columns 4 --rows 5", small_raw)
+    _ = pack_ok("based --columns 4 --rows 5 --base packed", small_raw)
     write_file("out", "old")
     check_all_or_nothing("{command} --force")
   })
@@ -239,7 +243,7 @@ test "whatever fails, an output is the old file or the whole new one" with scena
 fn output_for(command: Str, input: [u8]) -> List<u8> {
   write_file("in", input)
   expect run_command("{command} in out --force").exit_code == 0
-  read_file_bytes("out") else panic("it was just written")
+  bytes_of("out")
 }
 
 // Writes over a file just before each of a command's file operations in turn. Returns each run's
@@ -262,7 +266,7 @@ fn runs_with_change(
       _ => write_file(name, after),
     )
 
-    runs.push((result, read_file_bytes("out") else panic("it's never removed")))
+    runs.push((result, bytes_of("out")))
     if change is none { return runs }
   }
 }
@@ -396,7 +400,7 @@ const kept_extremes: [u8] = embed "../test/kept/extremes.tpu"
 fn expect_to_unpack(kept: [u8], size: Size, checksum: u32, options: Str = "") {
   write_file("kept", kept)
   expect run_command("unpack kept back --force{options}") == CommandResult {}
-  restored = read_file_bytes("back") else panic("it was just unpacked")
+  restored = bytes_of("back")
   expect (restored.size, crc.crc32(0, restored)) == (size, checksum)
 }
 
@@ -482,15 +486,6 @@ const survey_2027 = "ncols 4\r\nnrows 3\r\nNODATA_value NaN\r\n"
 
 const both_bases = "--base 2025.tpu --base 2026.tpu"
 const checked = CommandResult { stdout: "ok: 4 x 3 cells\n" }
-
-// Returns the report.
-fn pack_ok(arguments: Str, grid: [u8]) -> Text {
-  result = run_command("pack - {arguments}", input: grid)
-  expect result.exit_code == 0 and result.stdout == ""
-  result.stderr
-}
-
-fn bytes_of(name: Str) -> List<u8> { read_file_bytes(name) else panic("it was just written") }
 
 fn with_three_years(scene: fn()) {
   with_tool(() => {
