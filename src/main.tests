@@ -8,191 +8,28 @@ import server/scenarios {
 }
 import ./raw_grid
 import ./terrain { hole, resurveyed, rugged, tile_of, valley }
-import ./tile { Tile }
-import ./tile_codec
 
-const small_raw = valley(5, 4).bytes()
-const small_text = "ncols 3\nnrows 2\ncellsize 0.5\nNODATA_value -9999\n41400 41400 -9999\n-5 0 7\n"
+pub const small_raw = valley(5, 4).bytes()
 
-fn with_tool(scene: fn()) {
+pub const small_text =
+  "ncols 3\nnrows 2\ncellsize 0.5\nNODATA_value -9999\n41400 41400 -9999\n-5 0 7\n"
+
+pub fn with_tool(scene: fn()) {
   scenarios.run(main, autostart: false, files: [("small.raw", small_raw)], scene)
 }
 
-fn refused(exit_code: Int, message: Str) -> CommandResult {
+pub fn refused(exit_code: Int, message: Str) -> CommandResult {
   CommandResult { exit_code, stderr: "uphill: {message}\n" }
 }
 
 // Packs a grid from standard input, and returns the report.
-fn pack_ok(arguments: Str, grid: [u8]) -> Text {
+pub fn pack_ok(arguments: Str, grid: [u8]) -> Text {
   result = run_command("pack - {arguments}", input: grid)
   expect result.exit_code == 0 and result.stdout == ""
   result.stderr
 }
 
-fn bytes_of(name: Str) -> List<u8> { read_file_bytes(name) else panic("it was just written") }
-
-test "a raw grid is restored, whatever its edges cut off" with scenarios {
-  (columns, rows) = each((1, 1), (256, 2), (257, 3), (2, 256), (3, 513), (258, 257))
-  bytes = raw_grid.to_bytes(List.filled_by(columns * rows, at => i32(at * 7 % 10_007 - 9999)))
-  with_tool(() => {
-    write_file("in", bytes)
-    expect run_command("pack in out --columns {columns} --rows {rows} --no-data -9999").exit_code
-      == 0
-    expect run_command("unpack out back") == CommandResult {}
-    expect bytes_of("back") == bytes
-  })
-}
-
-test "a text grid is restored" with scenarios {
-  text = each(small_text, "NCOLS 2\r\nNROWS 2\r\n-2147483648 2147483647\r\n-9999 0\r\n")
-  with_tool(() => {
-    _ = pack_ok("out", text)
-    expect run_command("unpack out -") == CommandResult { stdout: text }
-  })
-}
-
-test "a text grid keeps its heights, but not its spacing" with scenarios {
-  with_tool(() => {
-    _ = pack_ok("out", "ncols  2\nnrows  2\n +1.0\t02\n\n3\n4")
-    expect run_command("unpack out -").stdout == "ncols  2\nnrows  2\n1 2\n3 4\n"
-  })
-}
-
-test "a text grid that would lose something is refused" with scenarios {
-  with_tool(() => {
-    expect run_command("pack - out", input: small_text.replace("-5", "41.4"))
-      == refused(1, "row 2, column 1 isn't a whole number of millimeters that fits in 32 bits")
-    expect run_command("pack small.raw out")
-      == refused(1, "this isn't an ESRI ASCII grid. For a raw grid, give --columns and --rows")
-    expect read_file_bytes("out") is none
-  })
-}
-
-test "a floating-point export is restored, with its holes spelled as in its header" with scenarios {
-  huge = "-3.4028234663852886e+38"
-  float_header = "ncols 3\nnrows 2\nxllcorner 402000\nyllcorner 310000\ncellsize 0.5\n"
-  (header, cells, restored, report) = each(
-    (
-      "{float_header}NODATA_value {huge}\n",
-      "{huge} 41400.0 41410\n41395 41402 -3.4028234663852886E+38\n",
-      "{huge} 41400 41410\n41395 41402 {huge}\n",
-      "cells      3 x 2, 2 missing\n",
-    ),
-    (
-      "ncols 4\r\nnrows 2\r\nNODATA_value  NaN\r\n",
-      "nan -9999 0 -nan\r\n2147483647 NAN -2147483647 454",
-      "NaN -9999 0 NaN\r\n2147483647 NaN -2147483647 454\r\n",
-      "cells      4 x 2, 3 missing\n",
-    ),
-  )
-
-  with_tool(() => {
-    expect pack_ok("out", header + cells).starts_with(report)
-    expect run_command("check out").exit_code == 0
-    expect run_command("unpack out -") == CommandResult { stdout: header + restored }
-  })
-}
-
-test "a cell that's neither a height nor the header's marker is refused" with scenarios {
-  not_whole = "isn't a whole number of millimeters that fits in 32 bits"
-  (text, message) = each(
-    (
-      "ncols 2\nnrows 2\nNODATA_value -3.4028235e+38\n-3.4028235e+38 41400\n-3.4028235e38 41410\n",
-      "row 2, column 1 {not_whole}",
-    ),
-    (
-      "ncols 3\nnrows 1\nNODATA_value -inf\n-inf 41400 -2147483648\n",
-      "row 1, column 3 is -2147483648, which can't be a height with this NODATA_value",
-    ),
-    (
-      "ncols 3\nnrows 1\nNODATA_value -9999\n-2147483648 nan -9999\n",
-      "row 1, column 2 {not_whole}",
-    ),
-    (
-      "ncols 2\nnrows 1\nNODATA_value none\n41400 none\n",
-      "NODATA_value has to be a decimal number, nan or inf, of at most 64 characters",
-    ),
-  )
-
-  with_tool(() => {
-    expect run_command("pack - out", input: text) == refused(1, message)
-    expect read_file_bytes("out") is none
-  })
-}
-
-test "the report compares the archive's real size with row order's" with scenarios {
-  tile = valley(128, 128)
-  size_by_rows = 23 + 9 + tile_codec.encode(tile, :rows).size
-  with_tool(() => {
-    report = pack_ok("out --columns 128 --rows 128 --no-data -9999", tile.bytes())
-    size = bytes_of("out").size
-    expect report.starts_with("cells      128 x 128, 45 missing\ntiles      1, 1 in flood order\n")
-    expect report.contains("row order  {size_by_rows.with_commas()} bytes")
-    expect report.contains("packed     {size.with_commas()} bytes")
-    expect report.contains("saved      {size_by_rows - size} bytes")
-  })
-}
-
-// Returns each tile's order and stream, from a raw grid's archive.
-fn records_of(bytes: [u8], header_size: Size = 23) -> List<(u8, List<u8>)> {
-  var records = List<(u8, List<u8>)>(), at = header_size
-  while at < bytes.size {
-    end = at + 9 + bytes.load_le32(at + 1)
-    records.push((bytes[at], copy bytes[at + 9..end]))
-    at = end
-  }
-
-  records
-}
-
-// Joins two tiles by two into a raw grid.
-fn grid_of_four(tiles: [Tile]) -> List<u8> {
-  columns = 256 + tiles[3].frame.columns
-  raw_grid.to_bytes(List.filled_by(columns * (256 + tiles[3].frame.rows), at => {
-    (x, y) = (at % columns, at / columns)
-    tiles[2 * (y / 256) + x / 256].row(y % 256)[x % 256]
-  }))
-}
-
-test "each tile of an archive is in its smaller order, and the report adds them up" with scenarios {
-  // These make up a grid of 356 x 356.
-  tiles = [
-    valley(256, 256),
-    tile_of(100, 256, (x, y) => 700 * x - 300 * y),
-    tile_of(256, 100, (_, _) => Int(hole)),
-    valley(100, 100),
-  ]
-
-  var expected = List<(u8, List<u8>)>(), size_by_rows = 23
-  for tile in tiles {
-    (by_rows, by_flood) = (tile_codec.encode(tile, :rows), tile_codec.encode(tile, :flood))
-    size_by_rows += 9 + by_rows.size
-    expected.push(if by_flood.size < by_rows.size { (1, by_flood) } else { (0, by_rows) })
-  }
-
-  expect expected.map(record => record.0) == [1, 0, 0, 1]
-  with_tool(() => {
-    report = pack_ok("out --columns 356 --rows 356 --no-data -9999", grid_of_four(tiles))
-    bytes = bytes_of("out")
-    expect records_of(bytes) == expected
-    expect report.starts_with("cells      356 x 356, 25,690 missing\n")
-    expect report.contains("tiles      4, 2 in flood order\n")
-    expect report.contains("row order  {size_by_rows.with_commas()} bytes")
-    expect report.contains("packed     {bytes.size.with_commas()} bytes")
-    expect report.contains("saved      {(size_by_rows - bytes.size).with_commas()} bytes")
-  })
-}
-
-test "a raw grid of the wrong size is refused, and the old archive is kept" with scenarios {
-  with_tool(() => {
-    write_file("out", "old")
-    expect run_command("pack small.raw out --columns 5 --rows 5 --force")
-      == refused(1, "there are too few cells for 5 x 5")
-    expect run_command("pack small.raw out --columns 5 --rows 3 --force")
-      == refused(1, "there's more after the 5 x 3 cells")
-    expect bytes_of("out") == "old".bytes
-  })
-}
+pub fn bytes_of(name: Str) -> List<u8> { read_file_bytes(name) else panic("it was just written") }
 
 test "a damaged archive fails its check, and unpacks to nothing" with scenarios {
   with_tool(() => {
@@ -633,32 +470,6 @@ test "every kept archive can serve as a base" with scenarios {
   })
 }
 
-test "each tile uses the base only if that's smaller, and the report adds them up" with scenarios {
-  // The first is the same as its base, the second has changed, and the others have poor ones.
-  before = [rugged(256, 256), valley(100, 256), rugged(256, 100), rugged(100, 100)]
-  plane = tile_of(256, 100, (x, y) => 700 * x - 300 * y)
-  tiles = [before[0], resurveyed(before[1]), plane, valley(100, 100)]
-  raw = "--columns 356 --rows 356 --no-data -9999"
-  size_by_rows = 23 + 6 + 36 + tiles.sum(tile => 9 + tile_codec.encode(tile, :rows).size)
-  with_tool(() => {
-    _ = pack_ok("base {raw}", grid_of_four(before))
-    _ = pack_ok("alone {raw}", grid_of_four(tiles))
-    report = pack_ok("out {raw} --base base", grid_of_four(tiles)).lines().map(line => "{line}")
-    (bytes, alone) = (bytes_of("out"), bytes_of("alone"))
-    records = records_of(bytes[..bytes.size - 36], 23 + 6)
-    expect records.map(record => record.0) == [2, 3, 0, 1]
-    expect 9 + records[0].1.size <= 32 and records[2..] == records_of(alone)[2..]
-
-    expect report.size == 6 and report[1] == "tiles      4, 2 in flood order, 2 from the base"
-    expect report[2].starts_with("row order  {size_by_rows.with_commas()} bytes")
-    expect report[3].starts_with("packed     {bytes.size.with_commas()} bytes")
-    expect report[4].starts_with("saved      {(size_by_rows - bytes.size).with_commas()} bytes")
-    expect report[5].starts_with("alone      {alone.size.with_commas()} bytes")
-    expect run_command("unpack out back --base base") == CommandResult {}
-    expect bytes_of("back") == grid_of_four(tiles)
-  })
-}
-
 test "--no-data gives a text grid's holes and header that number, with a base too" with scenarios {
   first = "ncols 4\nnrows 2\ncellsize 0.5\n41400 41410 41420 41430\n41000 41000 0 -35\n"
   second = "ncols 4\r\nnodata_value\t NaN  \r\nnrows 2\r\ncellsize 0.5\r\n"
@@ -858,27 +669,6 @@ test "an output is refused before the input or a base is read" with scenarios {
   with_tool(() => {
     write_file("out", "old")
     expect run_command("{each("pack", "unpack")} small.raw out --base nowhere") == occupied("out")
-  })
-}
-
-test "a cell that equals the marker's value is a hole, and never ground" with scenarios {
-  header = "ncols 4\nnrows 2\nNODATA_value -9.999e+03\n"
-  cells = "41400 -9999 41410 -9.999E+03\n-9999.0 9999 -9998 -999\n"
-  restored = header + "41400 -9.999e+03 41410 -9.999e+03\n-9.999e+03 9999 -9998 -999\n"
-  with_tool(() => {
-    write_file("2025.tpu", "old")
-    expect pack_ok("2025.tpu --force", header + cells).contains("3 missing")
-    expect run_command("unpack 2025.tpu -") == CommandResult { stdout: restored }
-    expect run_command("unpack 2025.tpu - --no-data -32768")
-      == CommandResult { stdout: restored.replace("-9.999e+03", "-32768") }
-  })
-}
-
-test "a NODATA_value that shares its line is refused, and never ignored" with scenarios {
-  text = "ncols 3\nnrows 1\ncellsize 1{each(" ", "\r")}NODATA_value -9999\n41400 -9999 41410\n"
-  with_tool(() => {
-    expect run_command("pack - out", input: text) == refused(1, "NODATA_value needs its own line")
-    expect read_file_bytes("out") is none
   })
 }
 
