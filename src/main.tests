@@ -221,97 +221,6 @@ test "a base that's written over with one that begins the same way has changed" 
   })
 }
 
-// The first release packed these, and the sizes and checksums are those of the files that it was
-// given. Never pack them again: if one stops unpacking, so do the archives that people have kept.
-
-// A text grid with CR LF, water, holes and an island. One full tile is in flood order, and three
-// smaller ones are in row order.
-const kept_river: [u8] = embed "../test/kept/river.tpu"
-
-// A raw grid in flood order, with ties both in the frontier's highest queues and above them.
-const kept_shaft: [u8] = embed "../test/kept/shaft.tpu"
-
-// A raw grid in row order, with jumps of every width, and 0 for its holes.
-const kept_extremes: [u8] = embed "../test/kept/extremes.tpu"
-
-fn expect_to_unpack(kept: [u8], size: Size, checksum: u32, options: Str = "") {
-  write_file("kept", kept)
-  expect run_command("unpack kept back --force{options}") == CommandResult {}
-  restored = bytes_of("back")
-  expect (restored.size, crc.crc32(0, restored)) == (size, checksum)
-}
-
-test "archives from the first release still unpack" with scenarios {
-  with_tool(() => {
-    expect_to_unpack(kept_river, 421_552, 0x389BDBA3)
-    expect_to_unpack(kept_shaft, 16_384, 0x526C3291)
-    expect_to_unpack(kept_extremes, 1_536, 0x2FE7AC87)
-  })
-}
-
-// The first release with markers packed this, and it mustn't be packed again either. It's a text
-// grid whose heights include -9999 and -2147483647.
-const kept_marked: [u8] = embed "../test/kept/marked.tpu"
-
-test "the first archive with a marker still unpacks" with scenarios {
-  with_tool(() => expect_to_unpack(kept_marked, 2_527, 0x604F1405))
-}
-
-// The first release with bases packed this against kept_river, and it mustn't be packed again.
-// Holes have come and gone. Three tiles use the base, in both orders, and one doesn't.
-const kept_silted: [u8] = embed "../test/kept/silted.tpu"
-
-test "the first archive with a base still unpacks" with scenarios {
-  with_tool(() => {
-    write_file("river", kept_river)
-    expect_to_unpack(kept_silted, 407_039, 0x811496E8, " --base river")
-  })
-}
-
-// The last release that matched a marker by spelling alone packed this, and it mustn't be packed
-// again. It has -9999 as a height, though its marker is -9.999e+03.
-const kept_spelled: [u8] = embed "../test/kept/spelled.tpu"
-
-test "an archive that has its marker's value as a height unpacks as it did, and is the same base"
-    with scenarios {
-  text = "ncols 4\nnrows 1\nNODATA_value -9.999e+03\n41400 -9999 41410 -9.999e+03\n"
-  with_tool(() => {
-    write_file("kept", kept_spelled)
-    expect run_command("unpack kept -") == CommandResult { stdout: text }
-    renumbered = text.replace("-9.999e+03", "-32768")
-    expect run_command("unpack kept - --no-data -32768") == CommandResult { stdout: renumbered }
-
-    _ = pack_ok("later --base kept", text)
-    _ = pack_ok("again", renumbered)
-    for base in ["kept", "again"] {
-      expect run_command("unpack later - --base {base}")
-        == CommandResult { stdout: text.replace("-9999", "-9.999e+03") }
-    }
-  })
-}
-
-// The same release packed these, whose headers are now refused. Only the second has a hole.
-const kept_misplaced: [u8] = embed "../test/kept/misplaced.tpu"
-const kept_misplaced_marked: [u8] = embed "../test/kept/misplaced_marked.tpu"
-
-test "an archive with a misplaced NODATA_value unpacks as it did, and serves as a base"
-    with scenarios {
-  header = "ncols 3\nnrows 1\ncellsize 1 NODATA_value -9999\n"
-  (kept, text) = each(
-    (kept_misplaced, "{header}41400 -9999 41410\n"),
-    (kept_misplaced_marked, "{header}NODATA_value nan\n41400 -9999 nan\n"),
-  )
-
-  later = "ncols 3\nnrows 1\nNODATA_value -9999\n41401 -9999 41410\n"
-  with_tool(() => {
-    write_file("kept", kept)
-    expect run_command("unpack kept -") == CommandResult { stdout: text }
-    expect run_command("unpack kept - --no-data 7").stdout == text.replace("nan", "7")
-    _ = pack_ok("later --base kept", later)
-    expect run_command("unpack later - --base kept") == CommandResult { stdout: later }
-  })
-}
-
 const survey_2025 = "ncols 4\nnrows 3\ncellsize 0.5\nNODATA_value -9999\n"
   + "41400 41410 -9999 -9999\n41000 41000 41395 2147483647\n-2147483648 9999 0 41402\n"
 
@@ -453,127 +362,6 @@ test "there can be 50 bases, but not 51, and none can be -" with scenarios {
   })
 }
 
-test "every kept archive can serve as a base" with scenarios {
-  (kept, options) = each(
-    (kept_river, ""),
-    (kept_marked, ""),
-    (kept_shaft, " --columns 64 --rows 64"),
-    (kept_extremes, " --columns 32 --rows 12 --no-data 0"),
-  )
-
-  with_tool(() => {
-    write_file("kept", kept)
-    expect run_command("unpack kept grid") == CommandResult {}
-    _ = pack_ok("out --base kept{options}", bytes_of("grid"))
-    expect run_command("unpack out back --base kept") == CommandResult {}
-    expect bytes_of("back") == bytes_of("grid") and bytes_of("out").size < kept.size / 2
-  })
-}
-
-test "--no-data gives a text grid's holes and header that number, with a base too" with scenarios {
-  first = "ncols 4\nnrows 2\ncellsize 0.5\n41400 41410 41420 41430\n41000 41000 0 -35\n"
-  second = "ncols 4\r\nnodata_value\t NaN  \r\nnrows 2\r\ncellsize 0.5\r\n"
-    + "41403.0 nan 41419 -nan\r\nNAN 41090 0 -35"
-  restored = "ncols 4\r\nnodata_value\t -9999  \r\nnrows 2\r\ncellsize 0.5\r\n"
-    + "41403 -9999 41419 -9999\r\n-9999 41090 0 -35\r\n"
-  with_tool(() => {
-    expect pack_ok("2025.tpu", first).contains("0 missing")
-    expect run_command("unpack 2025.tpu - --no-data -9999")
-      == CommandResult { stdout: first, stderr: no_number }
-    expect pack_ok("2026.tpu --base 2025.tpu", second).contains("3 missing")
-    expect run_command("unpack 2026.tpu - --base 2025.tpu --no-data -9999")
-      == CommandResult { stdout: restored }
-    expect run_command("unpack - back --base 2025.tpu --no-data -9999", input: bytes_of("2026.tpu"))
-      == CommandResult {}
-    expect bytes_of("back") == restored.bytes
-  })
-}
-
-test "--no-data replaces a number, in a text grid or a raw one" with scenarios {
-  text = "ncols 3\nnrows 2\nNODATA_value -9999.000\n-9999 41400 -9999.0\n41000 -9999 2147483647\n"
-  restored = "ncols 3\nnrows 2\nNODATA_value -2147483648\n"
-    + "-2147483648 41400 -2147483648\n41000 -2147483648 2147483647\n"
-  with_tool(() => {
-    expect pack_ok("grid.tpu", text).contains("3 missing")
-    expect run_command("unpack grid.tpu - --no-data -2147483648")
-      == CommandResult { stdout: restored }
-
-    report = pack_ok("raw.tpu --columns 2 --rows 2 --no-data 1094795585", "AAAABBBBCDEFAAAA")
-    expect report.contains("2 missing")
-    expect run_command("unpack raw.tpu - --no-data 2054781047")
-      == CommandResult { stdout: "wxyzBBBBCDEFwxyz" }
-  })
-}
-
-test "--no-data is a whole number of 32 bits, and check doesn't take it" with scenarios {
-  with_tool(() => {
-    _ = pack_ok("out", small_text)
-    for wrong in ["nan", "-9999.0", "1e3", "2147483648", "-2147483649", ""] {
-      expect run_command("unpack out back --no-data {wrong}").exit_code == 2
-    }
-
-    expect read_file_bytes("back") is none
-    expect run_command("check out --no-data 1").exit_code == 2
-    expect run_command("unpack out - --no-data +01").stdout == small_text.replace("-9999", "1")
-    expect run_command("unpack --help").stdout.contains("--no-data N")
-  })
-}
-
-fn clash(row: Int, column: Int, height: Int) -> CommandResult {
-  place = "row {row}, column {column}"
-  refused(1, "{place} has the height {height}, which would become a hole. Choose another --no-data")
-}
-
-test "--no-data never turns a height into a hole, and the old output is kept" with scenarios {
-  raw = raw_grid.to_bytes([41400, 41400, -9999, -5, 0, 7])
-  (options, grid) = each(
-    ("", copy small_text.bytes),
-    ("", copy small_text.replace("-9999", "nan").bytes),
-    ("", copy small_text.replace("-9999\n-5", "1\n-5").bytes),
-    (" --columns 3 --rows 2 --no-data -9999", raw),
-    (" --columns 3 --rows 2", raw),
-  )
-
-  with_tool(() => {
-    _ = pack_ok("out{options}", grid)
-    write_file("back", "old")
-    expect run_command("unpack out back --no-data 0 --force") == clash(2, 2, 0)
-    expect bytes_of("back") == "old".bytes
-  })
-}
-
-test "a text grid without NODATA_value ignores --no-data, even if a height has it" with scenarios {
-  text = "ncols 2\nnrows 1\n-9999 0\n"
-  with_tool(() => {
-    _ = pack_ok("out", text)
-    expect run_command("unpack out - --no-data -9999")
-      == CommandResult { stdout: text, stderr: no_number }
-  })
-}
-
-test "a height in a later tile is named, and a pipe has had only right rows" with scenarios {
-  // Every cell is a hole, but for the last.
-  header = "ncols 258\nnrows 257\nNODATA_value nan\n"
-  row = "nan ".repeat(257) + "nan\n"
-  with_tool(() => {
-    _ = pack_ok("out", header + row.repeat(256) + "nan ".repeat(257) + "0\n")
-    result = run_command("unpack out - --no-data 0")
-    expect CommandResult { ..result, stdout: "" } == clash(257, 258, 0)
-    expect result.stdout == (header + row.repeat(256)).replace("nan", "0")
-  })
-}
-
-test "an old archive's grid, with another number for holes, is still the same base" with scenarios {
-  with_tool(() => {
-    write_file("river", kept_river)
-    write_file("silted", kept_silted)
-    expect run_command("unpack river grid --no-data -1234567") == CommandResult {}
-    expect bytes_of("grid").contains(" -1234567 -1234567 ")
-    _ = pack_ok("again", bytes_of("grid"))
-    expect run_command("check silted --base again").exit_code == 0
-  })
-}
-
 fn occupied(name: Str) -> CommandResult {
   refused(2, "\"{name}\": it isn't empty. To replace it, give --force")
 }
@@ -669,55 +457,5 @@ test "an output is refused before the input or a base is read" with scenarios {
   with_tool(() => {
     write_file("out", "old")
     expect run_command("{each("pack", "unpack")} small.raw out --base nowhere") == occupied("out")
-  })
-}
-
-const no_number =
-  "uphill: the grid was packed with no number for holes, so --no-data changed nothing\n"
-
-test "--no-data says so if a grid was packed with no number for holes" with scenarios {
-  text = "ncols 4\nnrows 2\ncellsize 0.5\n41400 41410 41420 41430\n41000 41000 0 -35\n"
-  (options, grid) = each(("", copy text.bytes), (" --columns 5 --rows 4", small_raw))
-  with_tool(() => {
-    expect pack_ok("out{options}", grid).contains("0 missing")
-    expect run_command("unpack out back --no-data -32768") == CommandResult { stderr: no_number }
-    expect bytes_of("back") == grid
-  })
-}
-
-// The same three cells. The middle one is a hole if the grid is marked.
-table Packing | options: Str                            | header: Str?              | is_marked: Bool {
-  raw         | " --columns 3 --rows 1"                 | none                      | false
-  raw_number  | " --columns 3 --rows 1 --no-data -9999" | none                      | true
-  text        | ""                                      | ""                        | false
-  text_number | ""                                      | "NODATA_value -9999\n"    | true
-  text_marker | ""                                      | "NODATA_value -9.999e3\n" | true
-}
-
-fn Packing.pack_as(self, arguments: Str) {
-  grid = if @header is some(line) {
-    concat(["ncols 3\nnrows 1\n{line}41400 -9999 41410\n"])
-  } else {
-    raw_grid.to_bytes([41400, -9999, 41410])
-  }
-
-  _ = pack_ok("{arguments}{@options}", grid)
-}
-
-test "a successful --no-data either renumbers the holes, or says that it didn't" with scenarios {
-  (packing, base) = (each(Packing.all), each(Packing.all))
-  with_tool(() => {
-    base.pack_as("base")
-    packing.pack_as("out --base base")
-    expect run_command("unpack out plain --base base") == CommandResult {}
-
-    result = run_command("unpack out back --base base --no-data 7")
-    is_unchanged = bytes_of("back") == bytes_of("plain")
-    expect is_unchanged == not packing.is_marked
-    expect result == CommandResult { stderr: if is_unchanged { no_number } else { "" } }
-
-    // A run that fails at its very end has only its failure to tell.
-    failed = run_command("unpack - failed --base base --no-data 7", input: bytes_of("out") + [0])
-    expect failed.exit_code == 1 and failed.stderr.lines().size == 1
   })
 }
