@@ -1,13 +1,11 @@
-// Archives that earlier releases packed, which are in test/kept/.
+// Archives that earlier releases packed. Never pack them again: if one stops unpacking, so do the
+// archives that people have kept.
 import crc
 import server/scenarios { CommandResult, run_command, write_file }
 import ../main { bytes_of, pack_ok, with_tool }
 
-// The first release packed these, and the sizes and checksums are those of the files that it was
-// given. Never pack them again: if one stops unpacking, so do the archives that people have kept.
-
-// A text grid with CR LF, water, holes and an island. One full tile is in flood order, and three
-// smaller ones are in row order.
+// The first release packed these three. The first is a text grid with CR LF, water, holes and an
+// island. One full tile is in flood order, and three smaller ones are in row order.
 const kept_river: [u8] = embed "../../test/kept/river.tpu"
 
 // A raw grid in flood order, with ties both in the frontier's highest queues and above them.
@@ -16,6 +14,22 @@ const kept_shaft: [u8] = embed "../../test/kept/shaft.tpu"
 // A raw grid in row order, with jumps of every width, and 0 for its holes.
 const kept_extremes: [u8] = embed "../../test/kept/extremes.tpu"
 
+// The first release with markers packed this text grid. Its heights include -9999 and -2147483647.
+const kept_marked: [u8] = embed "../../test/kept/marked.tpu"
+
+// The first release with bases packed this against kept_river. Holes have come and gone. Three
+// tiles use the base, in both orders, and one doesn't.
+const kept_silted: [u8] = embed "../../test/kept/silted.tpu"
+
+// The last release that matched a marker by spelling alone packed this. It has -9999 as a height,
+// though its marker is -9.999e+03.
+const kept_spelled: [u8] = embed "../../test/kept/spelled.tpu"
+
+// The same release packed these, whose headers are now refused. Only the second has a hole.
+const kept_misplaced: [u8] = embed "../../test/kept/misplaced.tpu"
+const kept_misplaced_marked: [u8] = embed "../../test/kept/misplaced_marked.tpu"
+
+// Takes the size and the checksum of the file that was packed.
 fn expect_to_unpack(kept: [u8], size: Size, checksum: u32, options: Str = "") {
   write_file("kept", kept)
   expect run_command("unpack kept back --force{options}") == CommandResult {}
@@ -31,17 +45,9 @@ test "archives from the first release still unpack" with scenarios {
   })
 }
 
-// The first release with markers packed this, and it mustn't be packed again either. It's a text
-// grid whose heights include -9999 and -2147483647.
-const kept_marked: [u8] = embed "../../test/kept/marked.tpu"
-
 test "the first archive with a marker still unpacks" with scenarios {
   with_tool(() => expect_to_unpack(kept_marked, 2_527, 0x604F1405))
 }
-
-// The first release with bases packed this against kept_river, and it mustn't be packed again.
-// Holes have come and gone. Three tiles use the base, in both orders, and one doesn't.
-const kept_silted: [u8] = embed "../../test/kept/silted.tpu"
 
 test "the first archive with a base still unpacks" with scenarios {
   with_tool(() => {
@@ -49,10 +55,6 @@ test "the first archive with a base still unpacks" with scenarios {
     expect_to_unpack(kept_silted, 407_039, 0x811496E8, " --base river")
   })
 }
-
-// The last release that matched a marker by spelling alone packed this, and it mustn't be packed
-// again. It has -9999 as a height, though its marker is -9.999e+03.
-const kept_spelled: [u8] = embed "../../test/kept/spelled.tpu"
 
 test "an archive that has its marker's value as a height unpacks as it did, and is the same base"
     with scenarios {
@@ -71,10 +73,6 @@ test "an archive that has its marker's value as a height unpacks as it did, and 
     }
   })
 }
-
-// The same release packed these, whose headers are now refused. Only the second has a hole.
-const kept_misplaced: [u8] = embed "../../test/kept/misplaced.tpu"
-const kept_misplaced_marked: [u8] = embed "../../test/kept/misplaced_marked.tpu"
 
 test "an archive with a misplaced NODATA_value unpacks as it did, and serves as a base"
     with scenarios {
@@ -97,17 +95,32 @@ test "an archive with a misplaced NODATA_value unpacks as it did, and serves as 
 test "every kept archive can serve as a base" with scenarios {
   (kept, options) = each(
     (kept_river, ""),
-    (kept_marked, ""),
     (kept_shaft, " --columns 64 --rows 64"),
     (kept_extremes, " --columns 32 --rows 12 --no-data 0"),
+    (kept_marked, ""),
+    (kept_silted, ""),
+    (kept_spelled, ""),
+    (kept_misplaced, ""),
+    (kept_misplaced_marked, ""),
   )
 
+  // Only kept_silted needs the river, and the others ignore it.
+  bases = "--base river --base kept"
   with_tool(() => {
+    write_file("river", kept_river)
     write_file("kept", kept)
-    expect run_command("unpack kept grid") == CommandResult {}
-    _ = pack_ok("out --base kept{options}", bytes_of("grid"))
-    expect run_command("unpack out back --base kept") == CommandResult {}
-    expect bytes_of("back") == bytes_of("grid") and bytes_of("out").size < kept.size / 2
+    expect run_command("unpack kept grid --base river") == CommandResult {}
+
+    // This mends the headers that today's `pack` would refuse, or take to mean other holes.
+    grid = bytes_of("grid")
+      .replace("cellsize 1 NODATA_value -9999", "cellsize 1")
+      .replace("-9.999e+03", "nan")
+    expect not pack_ok("out {bases}{options}", grid).contains(", 0 from the base")
+    expect run_command("unpack out back {bases}") == CommandResult {}
+    expect bytes_of("back") == grid
+
+    // An archive of one row is nearly all header, so no base can halve it.
+    if not grid.contains("nrows 1\n") { expect bytes_of("out").size < kept.size / 2 }
   })
 }
 
