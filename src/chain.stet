@@ -4,7 +4,6 @@
 //
 // An archive that's written over meanwhile can seem busy or damaged, or to have the wrong base. So
 // whenever reading one fails, it's first asked whether it has changed.
-import io
 import system
 import ./archive { BaseName, BaseTile, Damaged }
 import ./fingerprint { Fingerprint }

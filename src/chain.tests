@@ -1,6 +1,5 @@
 import system { FakeDisk, FakeEnv }
 import unix { FakeProcess }
-import ./grid_file
 import ./packing
 import ./raw_grid
 import ./terrain { Patch, hole }
@@ -13,25 +12,14 @@ table Shape | columns: Int | rows: Int {
   tall      | 1            | 513
 }
 
-fn paths(names: [Text]) -> List<Path> { names.map(name => "./{name}") }
-
-// Whatever happens, the file gets all that was written, as a pipe would.
-fn pack_as(name: Str, shape: Shape, cells: [i32], bases: [Text]) {
-  Fs.files["grid"] = raw_grid.to_bytes(cells)
+fn pack_cells(name: Str, shape: Shape, cells: [i32], bases: [Text]) {
   grid = Grid { columns: shape.columns, rows: shape.rows, no_data: :number(hole) }
-  var source = grid_file.open_raw(io.reader("grid"), grid), written = List<u8>()
-  var base = Base.open_last(paths(bases), grid)
-  _ = packing.pack(edit source, edit base, bytes => written.extend(bytes)) catch failure {
-    Fs.files[name] = written
-    fail failure
-  }
-
-  Fs.files[name] = written
+  packing.pack_as(name, raw_grid.to_bytes(cells), grid, bases)
 }
 
 // Whatever happens, the cells that are sent have to be right.
 fn unpack_to(cells: [i32], name: Str, bases: [Text]) {
-  var source = Chain.open(Input.open("./{name}"), paths(bases)), sent = List<u8>()
+  var source = packing.open_chain(name, bases), sent = List<u8>()
   expected = raw_grid.to_bytes(cells)
   packing.unpack(edit source, none, bytes => {
     sent.extend(bytes)
@@ -54,16 +42,16 @@ fn survey(year: Int) -> List<i32> {
 }
 
 fn pack_three_years(shape: Shape) {
-  pack_as("a", shape, survey(0), [])
-  pack_as("b", shape, survey(2), ["a"])
-  pack_as("c", shape, survey(1), ["a", "b"])
+  pack_cells("a", shape, survey(0), [])
+  pack_cells("b", shape, survey(2), ["a"])
+  pack_cells("c", shape, survey(1), ["a", "b"])
 }
 
 test "any years are restored from a chain" (shape: Shape, years: [[Patch; 7]; 3]) {
   var names = List<Text>()
   for year, pattern in years {
     cells = List.filled_by(513, at => i32(pattern[at % 7].height))
-    pack_as("{year}", shape, cells, names)
+    pack_cells("{year}", shape, cells, names)
     unpack_to(cells, "{year}", names)
     names.push("{year}")
   }
@@ -75,7 +63,7 @@ test "one other height or hole, in any tile of any base, is blamed on that base"
   pack_three_years(shape)
   var cells = survey(year)
   cells[at] = if cells[at] == hole { 0 } else { each(hole, cells[at] + 1) }
-  pack_as(name, shape, cells, if name == "b" { ["a"] } else { [] })
+  pack_cells(name, shape, cells, if name == "b" { ["a"] } else { [] })
   expect unpack_to(survey(1), "c", ["a", "b"]) fails BadBase.wrong_cells("./{name}")
 }
 
@@ -112,7 +100,7 @@ test "damage anywhere in a chain is blamed on the archive that has it" {
 
 test "a base that's both wrong and damaged is called damaged" {
   pack_three_years(:wide)
-  pack_as("a", :wide, List.filled(513, i32(9)), [])
+  pack_cells("a", :wide, List.filled(513, i32(9)), [])
   _ = Fs.files["a"].pop()
   expect blamed() == "./a"
 }
@@ -121,7 +109,7 @@ test "a base that's refused at its very end leaves a pipe with an archive that's
   pack_three_years(:wide)
   name = each("a", "b")
   Fs.files[name].push(0)
-  expect pack_as("c", :wide, survey(1), ["a", "b"]) fails BadBase.damaged("./{name}", _)
+  expect pack_cells("c", :wide, survey(1), ["a", "b"]) fails BadBase.damaged("./{name}", _)
   _ = Fs.files[name].pop()
   expect unpack_to(survey(1), "c", ["a", "b"]) fails Damaged.truncated
 }

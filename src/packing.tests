@@ -7,27 +7,36 @@ import ./terrain { Landscape, hole }
 with Fs, Disk, FileInfo, FileControl = FakeDisk.new(), Env = FakeEnv.new()
 with Process = unix.FakeProcess.new()
 
-// Returns whether packing succeeded, and all that it wrote either way, as a pipe would get it.
-fn pack_to_pipe(grid: Grid, is_text: Bool) -> (Bool, List<u8>) {
+fn paths(names: [Text]) -> List<Path> { names.map(name => "./{name}") }
+
+// Packs a text grid, or a raw one if `raw` describes it. Even if that fails, the file `name` gets
+// all that was written, as a pipe would.
+pub fn pack_as(name: Str, contents: [u8], raw: Grid? = none, bases: [Text] = []) {
+  Fs.files["grid"] = copy contents
+  Fs.files[name] = []
   input = io.reader("grid")
-  var source = if is_text {
-    grid_file.open_text(input) catch ascii_grid.BadHeader(_) { return (false, []) }
-  } else {
+  var source = if raw is some(grid) {
     grid_file.open_raw(input, grid)
+  } else {
+    grid_file.open_text(input)
   }
 
-  var written = List<u8>()
-  var base: Base? = none
-  _ = pack(edit source, edit base, bytes => written.extend(bytes)) catch grid_file.BadGrid(_) {
-    return (false, written)
-  }
-
-  (true, written)
+  var base = Base.open_last(paths(bases), source.grid)
+  _ = pack(edit source, edit base, bytes => Fs.files[name].extend(bytes))
 }
 
-fn passes_check(bytes: [u8]) -> Bool {
-  Fs.files["archive"] = copy bytes
-  var source = Chain.open(Input.open("archive"), []) catch archive.Damaged(_) { return false }
+pub fn open_chain(name: Str, bases: [Text] = []) -> Chain {
+  Chain.open(Input.open("./{name}"), paths(bases))
+}
+
+fn unpacked(name: Str, no_data: i32? = none) -> List<u8> {
+  var source = open_chain(name), written = List<u8>()
+  unpack(edit source, no_data, text => written.extend(text))
+  written
+}
+
+fn passes_check(name: Str) -> Bool {
+  var source = open_chain(name) catch archive.Damaged(_) { return false }
   check(edit source) catch archive.Damaged(_) { return false }
   true
 }
@@ -47,10 +56,15 @@ test "what's written passes its check only if the grid was accepted" (cut: u8, e
   header = if is_text { "ncols {grid.columns}\nnrows {grid.rows}\n" } else { "" }
   var writer = grid_file.Writer(Grid { ..grid, header: copy header.bytes })
   body = writer.write(cells)
-  Fs.files["grid"] = concat([header, body[..max(body.size - cut, 0)], extra])
+  contents = concat([header, body[..max(body.size - cut, 0)], extra])
 
-  (is_accepted, written) = pack_to_pipe(grid, is_text)
-  expect passes_check(written) == is_accepted
+  pack_as("archive", contents, if is_text { none } else { grid }) catch failure {
+    expect failure is ascii_grid.BadHeader(_) | grid_file.BadGrid(_)
+    expect not passes_check("archive")
+    return
+  }
+
+  expect passes_check("archive")
 }
 
 fn text_of(columns: Int, rows: Int, no_data: Str, word_at: fn(Int) -> Text) -> List<u8> {
@@ -60,21 +74,6 @@ fn text_of(columns: Int, rows: Int, no_data: Str, word_at: fn(Int) -> Text) -> L
   }
 
   text.into_bytes()
-}
-
-fn pack_text(text: [u8]) -> List<u8> {
-  Fs.files["grid"] = copy text
-  var source = grid_file.open_text(io.reader("grid")), written = List<u8>()
-  var base: Base? = none
-  _ = pack(edit source, edit base, bytes => written.extend(bytes))
-  written
-}
-
-fn unpack_bytes(bytes: [u8], no_data: i32? = none) -> List<u8> {
-  Fs.files["archive"] = copy bytes
-  var source = Chain.open(Input.open("archive"), []), written = List<u8>()
-  unpack(edit source, no_data, text => written.extend(text))
-  written
 }
 
 table Export | marker: Str               | variant: Str {
@@ -109,20 +108,21 @@ test "with a marker, holes come back as holes, and heights as heights" (
     pattern[at % 7].height.map(height => "{height}") else "{export.marker}"
   })
 
-  expect unpack_bytes(pack_text(given)) == expected
+  pack_as("archive", given)
+  expect unpacked("archive") == expected
 }
 
 test "holes cost the same with a marker as with a number" (landscape: Landscape) {
   cells = landscape.tile().cells.map(cell => max(cell, -2_147_483_647))
 
   // These are as long as each other, and so the headers are too.
-  sizes = ["-9999", "-1e38"].map(no_data => {
-    pack_text(text_of(landscape.columns, landscape.rows, no_data, at => {
+  for (name, no_data) in [("number", "-9999"), ("marker", "-1e38")] {
+    pack_as(name, text_of(landscape.columns, landscape.rows, no_data, at => {
       if cells[at] == hole { "{no_data}" } else { "{cells[at]}" }
-    })).size
-  })
+    }))
+  }
 
-  expect sizes[0] == sizes[1]
+  expect Fs.files["number"].size == Fs.files["marker"].size
 }
 
 table Number | value: i32 {
@@ -144,14 +144,14 @@ test "with a new number, holes come back as it, unless a height has it" (
     if pattern[at % 3]?.value == old_number { none } else { pattern[at % 3]?.value }
   })
 
-  packed = pack_text(text_of(shape.columns, shape.rows, given, at => {
+  pack_as("archive", text_of(shape.columns, shape.rows, given, at => {
     heights[at].map(height => "{height}") else "{given}"
   }))
 
   if heights.has(number.value) {
-    expect unpack_bytes(packed, number.value) fails renumbering.Clash { .. }
+    expect unpacked("archive", number.value) fails renumbering.Clash { .. }
   } else {
-    expect unpack_bytes(packed, number.value)
+    expect unpacked("archive", number.value)
       == text_of(shape.columns, shape.rows, "{number.value}", at => {
         "{heights[at] else number.value}"
       })
@@ -161,11 +161,12 @@ test "with a new number, holes come back as it, unless a height has it" (
 test "a header of the largest size has room for a longer number" {
   lines = "ncols 2\nnrows 1\nNODATA_value 0\n"
   header = lines + "\n".repeat(65_535 - lines.size)
-  expect unpack_bytes(pack_text("{header}0 5\n"), -2147483648)
-    == "{header}0 5\n".replace("0", "-2147483648").bytes
+  pack_as("archive", "{header}0 5\n")
+  expect unpacked("archive", -2147483648) == "{header}0 5\n".replace("0", "-2147483648").bytes
 }
 
 test "an archive with holes but no NODATA_value line can't be given a new number" {
   grid = Grid { columns: 1, rows: 1, no_data: :number(0), header: copy "ncols 1\nnrows 1\n".bytes }
-  expect unpack_bytes(archive.header_of(grid), 7) fails Damaged.bad_header
+  Fs.files["archive"] = archive.header_of(grid)
+  expect unpacked("archive", 7) fails Damaged.bad_header
 }

@@ -42,12 +42,7 @@ test "holes are cheap" {
 
   // Whatever number stands for a hole, it's never predicted or predicted from.
   with_hole = valley(48, 48)
-  other_mark = Tile {
-    frame: Frame { ..with_hole.frame, no_data: 2_000_000_000 },
-    cells: with_hole.cells.map(cell => if cell == hole { i32(2_000_000_000) } else { cell }),
-  }
-
-  expect encode(with_hole, order) == encode(other_mark, order)
+  expect encode(with_hole, order) == encode(with_hole_as(with_hole, 2_000_000_000), order)
 }
 
 test "a valley goes in flood order, and a tilted plane or a tie in row order" {
