@@ -161,7 +161,7 @@ The claims stand beside the code that's named here, and the longer lemmas are in
 - That a missing, wrong or damaged base is refused and named, wherever it is in a chain, and that a pipe gets no wrong heights meanwhile.
 - That a base may be packed again with other marks for its holes, and that old archives can serve as bases.
 - That a tile which is the same as its base's takes at most 32 bytes (it takes 9), and that changed ground packs about as small as its plain difference.
-- That memory doesn't grow with a grid's width or height, for all three commands (test/memory.sh and test/memory_with_bases.sh, which need GNU time).
+- That memory doesn't grow with a grid's width or height, for all three commands (test/memory.sh, which needs GNU time).
 - That an archive with a flipped bit, or cut short, never gives wrong heights or a crash.
 - That a failure, a signal or a power cut leaves the old output or the whole new one, and that a refused grid never leaves a whole archive in a pipe.
 - That an output never replaces its input or a base, by any name or redirection (test/same_file.sh), and without `--force` replaces no file that has anything in it (test/force.sh, and generated runs).
