@@ -57,6 +57,13 @@ test "a new NODATA_value changes no other byte" (gaps: [List<Blank>; 3], gap: Bl
 
 expect header_with_no_data("{header}dx nodata_value 0\n", 7) is none
 
+test "a last line with no line feed isn't in the header, but a misplaced key on it is refused" {
+  expect parse_header("{header}nodata_value 0") == grid_of(header, none)
+  expect parse_header("{header}\n  ") == grid_of("{header}\n", none)
+  expect header_with_no_data("{header}nodata_value 0", 7) is none
+  expect expect_no_misplaced_no_data("{header}dx nodata_value 0") fails :misplaced_no_data
+}
+
 test parse_cell {
   "-2147483648" => -2147483648
   "2147483647"  => 2147483647

@@ -1,6 +1,6 @@
 // Packing against bases, and which base is blamed when one won't do.
 import server/scenarios { CommandResult, read_file_bytes, run_command, write_file }
-import ../main { bytes_of, pack_ok, refused, small_raw, with_tool }
+import ../main { bytes_of, pack_ok, refused, small_raw, small_text, with_tool }
 import ../raw_grid
 
 pub const survey_2025 = "ncols 4\nnrows 3\ncellsize 0.5\nNODATA_value -9999\n"
@@ -126,5 +126,13 @@ test "a base of another size is refused with both sizes" with scenarios {
     expect run_command("pack - out --base odd", input: survey_2026) == refusal
     expect run_command("unpack 2026.tpu out --base odd") == refusal
     expect run_command("check 2027.tpu --base odd --base 2026.tpu") == refusal
+  })
+}
+
+test "a base with as many cells in another shape is refused" with scenarios {
+  with_tool(() => {
+    _ = pack_ok("wide", small_text)
+    expect run_command("pack - tall --base wide", input: "ncols 2\nnrows 3\n1 2\n3 4\n5 6\n")
+      == refused(1, "\"wide\": wrong base: it has 3 x 2 cells, not 2 x 3")
   })
 }

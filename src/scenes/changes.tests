@@ -83,6 +83,16 @@ test "a grid that's made bad during a pack is refused for changing" with scenari
   })
 }
 
+test "a grid's change isn't blamed for a base that can't be opened" with scenarios {
+  with_tool(() => {
+    // Both grids have the same size, so that no read falls short.
+    command = "pack in out --force --base nowhere"
+    for (result, _) in runs_with_change(command, "in", long_text(100), long_text(200)) {
+      expect result == refused(2, "\"nowhere\": no such file or folder")
+    }
+  })
+}
+
 test "whenever an archive changes, it unpacks to the old grid or the new one" with scenarios {
   pack_noise = "pack --columns 512 --rows 4"
   noise = List.filled_by(2 * 8192, at => u8.wrap(crc.crc32(0, "{at}")))

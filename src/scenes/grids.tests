@@ -52,7 +52,12 @@ test "a text grid that would lose something is refused" with scenarios {
 }
 
 test "a NODATA_value that shares its line is refused, and never ignored" with scenarios {
-  text = "ncols 3\nnrows 1\ncellsize 1{each(" ", "\r")}NODATA_value -9999\n41400 -9999 41410\n"
+  text = each(
+    "ncols 3\nnrows 1\ncellsize 1 NODATA_value -9999\n41400 -9999 41410\n",
+    "ncols 3\nnrows 1\ncellsize 1\rNODATA_value -9999\n41400 -9999 41410\n",
+    "ncols 2\rnrows 1\rNODATA_value -9999\r41400 -9999\r",
+  )
+
   with_tool(() => {
     expect run_command("pack - out", input: text) == refused(1, "NODATA_value needs its own line")
     expect read_file_bytes("out") is none

@@ -46,6 +46,16 @@ test "--no-data replaces a number, in a text grid or a raw one" with scenarios {
   })
 }
 
+test "--no-data leaves the rest of an oddly written header as it is" with scenarios {
+  header = "\u{FEFF}NCOLS 3\n\n  nodata_value\t-9999.0 \nnrows 2\n"
+  restored = header.replace("-9999.0", "-32768") + "41400 -32768 41410\n0 -32768 -35\n"
+  with_tool(() => {
+    expect pack_ok("out", header + "+41400 -9999\n041410.00 0\n\n-9999 -35").contains("2 missing")
+    expect run_command("unpack out - --no-data -32768") == CommandResult { stdout: restored }
+    expect run_command("unpack out back --no-data 0") == clash(2, 1, 0)
+  })
+}
+
 test "--no-data is a whole number of 32 bits, and check doesn't take it" with scenarios {
   with_tool(() => {
     _ = pack_ok("out", small_text)

@@ -10,6 +10,23 @@ fn occupied(name: Str) -> CommandResult {
   refused(2, "\"{name}\": it isn't empty. To replace it, give --force")
 }
 
+test "the input is the first reason to refuse an output, then a base, and then its contents"
+    with scenarios {
+  (command, force) = (each("pack", "unpack"), each("", " --force"))
+  with_tool(() => {
+    write_file("in", small_text)
+    write_file("spare", "not an archive\n")
+    expect run_command("{command} in ./in{each("", " --base in")}{force}")
+      == refused(2, "the output would replace the input")
+    expect run_command("{command} in spare --base spare{force}")
+      == refused(2, "the output would replace a base")
+
+    // An input that can't be opened comes before any of those.
+    expect run_command("{command} nowhere spare --base spare{force}")
+      == refused(2, "\"nowhere\": no such file or folder")
+  })
+}
+
 test "an output never replaces a base, even one that's ignored" with scenarios {
   with_three_years(() => {
     write_file("spare", "old")
