@@ -48,3 +48,13 @@ pub fn Input.expect_unchanged(self, while_being: Use) {
     fail Changed { name: "{@path}", while_being }
   }
 }
+
+// Runs some work that reads this archive. One that's written over meanwhile can seem busy or
+// damaged, or to have the wrong base. So if the work fails and the file has changed, this fails
+// with the change instead.
+pub fn Input.blame_any_change<T, E>(self, work: fn() -> T fails E) -> T {
+  work() catch failure {
+    @expect_unchanged(:read)
+    fail failure
+  }
+}

@@ -67,28 +67,27 @@ fn open_grid(take input: io.Reader, options: PackOptions) -> grid_file.Reader {
 fn pack(from: cli.FileOrDash, to: cli.FileOrDash, options: PackOptions) {
   bases = options.base.map(file => file.path())
   input = open_input(from, bases, to.path(), options.force)
-  pack_input(input, to, options, bases) catch failure {
-    // A change may first show as a bad grid, or as `busy`, which means that a read fell short.
+  var report = ""
+  {
+    var source = open_grid(input.reader(), options), base = Base.open_last(bases, source.grid)
+    io.save_or_print(to.path(), add => {
+      savings = packing.pack(edit source, edit base, bytes => {
+        // A grid has no checksum, so nothing else would notice if it became a mixture of two.
+        input.expect_unchanged(:packed)
+        add(bytes)
+      })
+
+      report = savings.report()
+    })
+  } catch failure {
+    // A change may first show as a bad grid, or as `busy`, which means that a read fell short. It
+    // isn't blamed for any other failure, such as a missing base or a full disk.
     if failure is ascii_grid.BadHeader(_) | grid_file.BadGrid(_) | io.Error { reason: :busy, .. } {
       input.expect_unchanged(:packed)
     }
 
     fail failure
   }
-}
-
-fn pack_input(input: Input, to: cli.FileOrDash, options: PackOptions, bases: [Path]) {
-  var source = open_grid(input.reader(), options), base = Base.open_last(bases, source.grid)
-  var report = ""
-  io.save_or_print(to.path(), add => {
-    savings = packing.pack(edit source, edit base, bytes => {
-      // A grid has no checksum, so nothing else would notice if it became a mixture of two.
-      input.expect_unchanged(:packed)
-      add(bytes)
-    })
-
-    report = savings.report()
-  })
 
   // This goes to standard error, since the archive may be on standard output.
   io.print_error(report)
