@@ -37,46 +37,81 @@ pub BadHeader is Shown {
   }
 }
 
-// Returns the grid that a file begins by describing. Its header ends before the first line that
-// isn't blank and doesn't begin with a key.
-pub fn parse_header(start: [u8]) -> Grid {
-  var values = Map<Key, [u8]>()
-  var rest = start.strip_prefix(byte_order_mark) else start
-  while rest.find('\n') is some(end) {
-    line = rest[..end].trim()
-    if line.words().first() is some(word) {
-      key = key_of(word) else break
-      if values.has(key) { fail BadHeader.repeated(key) }
-      values[key] = line[word.size..].trim()
-    }
+// A line at the start of a file. Its value is all that follows its first word, without the blanks
+// around it. Positions count from the start of the file.
+data Line {
+  is_blank: Bool,
+  key: Key?,
+  value: [u8],
+  value_start: Size,
+  end: Size,  // where the next line begins
+  has_line_feed: Bool,
+}
 
-    rest = rest[end + 1..]
+// A header ends before the first line that isn't blank and doesn't begin with a key.
+fn Line.suits_header(self) -> Bool { @is_blank or @key is not none }
+
+type Lines { text: [u8], at: Size }
+
+const byte_order_mark: [u8; 3] = [0xEF, 0xBB, 0xBF]
+
+fn Lines.new(text: [u8]) -> Lines {
+  Lines { text, at: if text.starts_with(byte_order_mark) { byte_order_mark.size } else { 0 } }
+}
+
+Lines is Iterator {
+  fn next(edit self) -> Line? {
+    if @at == @text.size { return none }
+    (line, rest) = @text[@at..].cut('\n')
+    word = line.words().first() else []
+    value_and_blanks = line.trim_start()[word.size..].trim_start()
+    value_start = @at + line.size - value_and_blanks.size
+    @at = @text.size - (rest?.size else 0)
+    Line {
+      is_blank: word.is_empty(),
+      key: key_of(word),
+      value: value_and_blanks.trim_end(),
+      value_start,
+      end: @at,
+      has_line_feed: rest is not none,
+    }
+  }
+}
+
+// Returns the grid that a file begins by describing.
+pub fn parse_header(start: [u8]) -> Grid {
+  var values = Map<Key, [u8]>(), size = 0
+  for line in Lines(start) {
+    if not (line.has_line_feed and line.suits_header()) { break }
+    size = line.end
+    key = line.key else continue
+    if values.has(key) { fail BadHeader.repeated(key) }
+    values[key] = line.value
   }
 
   if values.is_empty() { fail BadHeader.missing }
-  header = start[..start.size - rest.size]
-  if header.size > max_header_size { fail BadHeader.too_long }
+  if size > max_header_size { fail BadHeader.too_long }
 
   Grid {
     columns: length_of(values, :ncols),
     rows: length_of(values, :nrows),
     no_data: no_data_of(values),
-    header: copy header,
+    header: copy start[..size],
   }
 }
 
 // Fails if `parse_header` would overlook a NODATA_value, as a later word of one of its lines. That
 // can't refuse one itself, since it also reads the headers in old archives, which may have one.
 pub fn expect_no_misplaced_no_data(start: [u8]) {
-  for line in (start.strip_prefix(byte_order_mark) else start).split('\n') {
-    words = line.words().list()
-    first = words.first() else continue
-    if key_of(first) is none { return }
-    if words[1..].any(word => key_of(word) == :nodata_value) { fail BadHeader.misplaced_no_data }
+  // A last line with no line feed is never part of a header, but it counts here on purpose. A file
+  // whose lines end with lone carriage returns is one such line, and should get this message.
+  for line in Lines(start) {
+    if not line.suits_header() { return }
+    if line.value.words().any(word => key_of(word) == :nodata_value) {
+      fail BadHeader.misplaced_no_data
+    }
   }
 }
-
-const byte_order_mark: [u8; 3] = [0xEF, 0xBB, 0xBF]
 
 fn key_of(word: [u8]) -> Key? { Key.from_name(word.utf8_lossy().lower_ascii()) }
 
@@ -94,20 +129,8 @@ fn no_data_of(values: Map<Key, [u8]>) -> NoData? {
 // Returns a header with this number as its NODATA_value, or none if it has no such line. The result
 // may be longer than `max_header_size`.
 pub fn header_with_no_data(header: [u8], number: i32) -> List<u8>? {
-  var rest = header.strip_prefix(byte_order_mark) else header
-  while rest.find('\n') is some(end) {
-    line = rest[..end].trim_start()
-    if line.words().first() is some(word) and key_of(word) == :nodata_value {
-      value_and_blanks = line[word.size..].trim_start()
-      start = header.size - rest.size + end - value_and_blanks.size
-      after = start + value_and_blanks.trim_end().size
-      return concat([header[..start], "{number}", header[after..]])
-    }
-
-    rest = rest[end + 1..]
-  }
-
-  none
+  line = try Lines(header).first_where(line => line.has_line_feed and line.key == :nodata_value)
+  concat([header[..line.value_start], "{number}", header[line.value_start + line.value.size..]])
 }
 
 // Some tools write whole numbers as 41400.0, so a fraction is allowed if it's all zeros.
