@@ -4,13 +4,19 @@ import io
 pub type Input {
   pub readonly path: Path,
   file: io.File?,  // none if standard input can only be read in order
-  opened_as: io.Stat?,
+  pub readonly opened_as: io.Stat?,
 }
 
 // A grid is packed, and an archive is read.
 pub type Use = packed | read
 
 pub data Changed { name: Text, while_being: Use }
+
+pub Changed is Shown {
+  fn text(self) -> LogLine {
+    "{quoted_line(@name)}: it changed while it was being {@while_being.name}"
+  }
+}
 
 // No path means standard input.
 pub fn Input.open(path: Path?) -> Input {
@@ -25,22 +31,6 @@ fn Input.stat(self) -> io.Stat? { @file?.stat() else io.stat("/dev/stdin") }
 
 // Call this only once. The reader works for as long as the Input is kept.
 pub fn Input.reader(self) -> io.Reader { @file?.reader() else io.stdin() }
-
-pub fn Input.is_harmed_by(self, output: Path?) -> Bool { is_output(@opened_as, output) }
-
-// This doesn't open the base, since one that isn't needed is ignored, even if it's out of reach.
-pub fn is_base_harmed_by(base: Path, output: Path?) -> Bool {
-  found = io.stat(base) catch io.Error { reason: :denied | :invalid, .. } { return false }
-  is_output(found, output)
-}
-
-// Whether this is the very file at `output`, or on standard output if that's none. A terminal or a
-// socket can be both, since what's written to one doesn't touch what's read from it.
-fn is_output(file: io.Stat?, output: Path?) -> Bool {
-  input = file else return false
-  if input.kind is :char_device | :socket { return false }
-  io.stat(output else "/dev/stdout") is some(other) and input.is_same_file(other)
-}
 
 // Fails if this is a regular file, and its size or time has changed since it was opened.
 pub fn Input.expect_unchanged(self, while_being: Use) {

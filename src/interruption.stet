@@ -3,6 +3,10 @@ import tasks
 
 pub data Interrupted {}
 
+pub Interrupted is Shown {
+  fn text(self) -> LogLine { "interrupted" }
+}
+
 pub fn expect_no_signal() {
   if not tasks.yield_now() { fail Interrupted {} }
 }

@@ -2,14 +2,14 @@
 import cli
 import io
 import sockets
-import ./archive
-import ./ascii_grid
+import ./archive { Damaged }
+import ./ascii_grid { BadHeader }
 import ./chain { BadBase, Base, Chain }
 import ./grid { Grid, Length, NoData }
-import ./grid_file
-import ./input { Changed, Input, is_base_harmed_by }
+import ./grid_file { BadGrid }
+import ./input { Changed, Input }
 import ./interruption { Interrupted }
-import ./output { Occupied, expect_vacant }
+import ./output { BadOutput, expect_harmless }
 import ./packing
 import ./renumbering { Clash }
 
@@ -44,16 +44,21 @@ data PackOptions {
 
 Command is cli.Cli
 
-type SameFile = input | base
+// The files that a command works on. The bases are oldest first, and aren't open yet. No output
+// means standard output.
+data Files { input: Input, bases: List<Path>, output: Path? }
 
-// Opens the input, unless the output would replace it, a base, or without `force` any file that
-// isn't empty. No path means standard output.
-fn open_input(from: cli.FileOrDash, bases: [Path], output: Path?, force: Bool = false) -> Input {
-  input = Input.open(from.path())
-  if input.is_harmed_by(output) { fail SameFile.input }
-  if bases.any(base => is_base_harmed_by(base, output)) { fail SameFile.base }
-  if not force { expect_vacant(output) }
-  input
+// Every command begins here, so none reads or writes anything before its output has been accepted.
+fn Command.open_files(self) -> Files {
+  (from, output, base_files, force): (cli.FileOrDash, Path?, Bases, Bool) = match self {
+    :pack(from, to, options) => (from, to.path(), options.base, options.force)
+    :unpack(from, to, options) => (from, to.path(), options.base, options.force)
+    :check(from, options) => (from, none, options.base, false)
+  }
+
+  (input, bases) = (Input.open(from.path()), base_files.map(file => file.path()))
+  expect_harmless(output, input, bases, force)
+  Files { input, bases, output }
 }
 
 fn open_grid(take input: io.Reader, options: PackOptions) -> grid_file.Reader {
@@ -64,13 +69,12 @@ fn open_grid(take input: io.Reader, options: PackOptions) -> grid_file.Reader {
   grid_file.open_raw(input, Grid { columns, rows, no_data })
 }
 
-fn pack(from: cli.FileOrDash, to: cli.FileOrDash, options: PackOptions) {
-  bases = options.base.map(file => file.path())
-  input = open_input(from, bases, to.path(), options.force)
+fn pack(files: Files, options: PackOptions) {
+  Files { input, bases, output } = files
   var report = ""
   {
     var source = open_grid(input.reader(), options), base = Base.open_last(bases, source.grid)
-    io.save_or_print(to.path(), add => {
+    io.save_or_print(output, add => {
       savings = packing.pack(edit source, edit base, bytes => {
         // A grid has no checksum, so nothing else would notice if it became a mixture of two.
         input.expect_unchanged(:packed)
@@ -82,7 +86,7 @@ fn pack(from: cli.FileOrDash, to: cli.FileOrDash, options: PackOptions) {
   } catch failure {
     // A change may first show as a bad grid, or as `busy`, which means that a read fell short. It
     // isn't blamed for any other failure, such as a missing base or a full disk.
-    if failure is ascii_grid.BadHeader(_) | grid_file.BadGrid(_) | io.Error { reason: :busy, .. } {
+    if failure is BadHeader(_) | BadGrid(_) | io.Error { reason: :busy, .. } {
       input.expect_unchanged(:packed)
     }
 
@@ -93,11 +97,9 @@ fn pack(from: cli.FileOrDash, to: cli.FileOrDash, options: PackOptions) {
   io.print_error(report)
 }
 
-fn unpack(from: cli.FileOrDash, to: cli.FileOrDash, options: UnpackOptions) {
-  bases = options.base.map(file => file.path())
-  input = open_input(from, bases, to.path(), options.force)
-  var source = Chain.open(input, bases)
-  io.save_or_print(to.path(), add => packing.unpack(edit source, options.no_data, add))
+fn unpack(take files: Files, options: UnpackOptions) {
+  var source = Chain.open(take files.input, files.bases)
+  io.save_or_print(files.output, add => packing.unpack(edit source, options.no_data, add))
   if options.no_data is not none and source.grid().no_data is none {
     io.print_error(
       "uphill: the grid was packed with no number for holes, so --no-data changed nothing"
@@ -105,47 +107,29 @@ fn unpack(from: cli.FileOrDash, to: cli.FileOrDash, options: UnpackOptions) {
   }
 }
 
-fn check(from: cli.FileOrDash, options: BaseOptions) {
-  bases = options.base.map(file => file.path())
-  input = open_input(from, bases, none)
-  var source = Chain.open(input, bases)
+fn check(take files: Files) {
+  var source = Chain.open(take files.input, files.bases)
   packing.check(edit source)
   io.write_stdout("ok: {source.grid().columns} x {source.grid().rows} cells\n")
 }
 
 fn run(command: Command) {
+  files = command.open_files()
   match command {
-    :pack(input, output, options) => pack(input, output, options)
-    :unpack(input, output, options) => unpack(input, output, options)
-    :check(input, options) => check(input, options)
+    :pack(_, _, options) => pack(files, options)
+    :unpack(_, _, options) => unpack(files, options)
+    :check(_, _) => check(files)
   }
 }
 
 fn run_and_report(command: Command) -> u8 {
   run(command) catch failure {
-    return match failure {
-      ascii_grid.BadHeader(problem) => io.report(1, "uphill: {problem}")
-      grid_file.BadGrid(problem) => io.report(1, "uphill: {problem}")
-      archive.Damaged(problem) => io.report(1, "uphill: {problem}")
-      BadBase(problem) => io.report(1, "uphill: {problem}")
-      Clash(problem) => io.report(1, "uphill: {problem}")
-      Interrupted(_) => io.report(2, "uphill: interrupted")
-      SameFile(:input) => io.report(2, "uphill: the output would replace the input")
-      SameFile(:base) => io.report(2, "uphill: the output would replace a base")
-      Occupied(file) => {
-        io.report(
-          2,
-          "uphill: {quoted_line(file.name)}: it isn't empty. To replace it, give --force",
-        )
-      }
-      Changed(file) => {
-        io.report(
-          2,
-          "uphill: {quoted_line(file.name)}: it changed while it was being {file.while_being.name}",
-        )
-      }
-      io.Error(problem) => io.report(2, "uphill: {problem}")
+    code: u8 = match failure {
+      BadHeader(_) | BadGrid(_) | Damaged(_) | BadBase(_) | Clash(_) => 1
+      BadOutput(_) | Changed(_) | Interrupted(_) | io.Error(_) => 2
     }
+
+    return io.report(code, "uphill: {failure}")
   }
 
   0
