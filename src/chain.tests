@@ -2,6 +2,7 @@ import system { FakeDisk, FakeEnv }
 import unix { FakeProcess }
 import ./packing
 import ./raw_grid
+import ./renumbering { Renumbering }
 import ./terrain { Patch, hole }
 
 with Fs, Disk, FileInfo, FileControl = FakeDisk.new(), Env = FakeEnv.new()
@@ -21,7 +22,7 @@ fn pack_cells(name: Str, shape: Shape, cells: [i32], bases: [Text]) {
 fn unpack_to(cells: [i32], name: Str, bases: [Text]) {
   var source = packing.open_chain(name, bases), sent = List<u8>()
   expected = raw_grid.to_bytes(cells)
-  packing.unpack(edit source, none, bytes => {
+  packing.unpack(edit source, Renumbering(source.grid(), none), bytes => {
     sent.extend(bytes)
     expect expected.starts_with(sent)
   })

@@ -11,7 +11,7 @@ import ./input { Changed, Input }
 import ./interruption { Interrupted }
 import ./output { BadOutput, expect_harmless }
 import ./packing
-import ./renumbering { Clash }
+import ./renumbering { Clash, Renumbering }
 
 // Packs grids of heights in whole millimeters, without loss. A file can be -, for a pipe.
 type Command =
@@ -99,12 +99,9 @@ fn pack(files: Files, options: PackOptions) {
 
 fn unpack(take files: Files, options: UnpackOptions) {
   var source = Chain.open(take files.input, files.bases)
-  io.save_or_print(files.output, add => packing.unpack(edit source, options.no_data, add))
-  if options.no_data is not none and source.grid().no_data is none {
-    io.print_error(
-      "uphill: the grid was packed with no number for holes, so --no-data changed nothing"
-    )
-  }
+  renumbering = Renumbering(source.grid(), options.no_data)
+  io.save_or_print(files.output, add => packing.unpack(edit source, renumbering, add))
+  if renumbering.warning is some(warning) { io.print_error("uphill: {warning}") }
 }
 
 fn check(take files: Files) {

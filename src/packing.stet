@@ -1,13 +1,12 @@
 // Packs and unpacks a whole grid, a band at a time and a tile at a time.
 import io
-import ./archive { BaseName, BaseTile, Damaged, tile_header_size, tile_used }
-import ./ascii_grid { header_with_no_data }
+import ./archive { BaseName, BaseTile, tile_header_size, tile_used }
 import ./band { Band }
 import ./chain { Base, Chain }
 import ./grid { Grid, side_at }
 import ./grid_file
 import ./interruption { expect_no_signal }
-import ./renumbering { renumber }
+import ./renumbering { Renumbering }
 import ./savings { Savings, Totals }
 import ./tile { Frame, max_side }
 import ./tile_codec { Packed, encode }
@@ -123,27 +122,14 @@ fn savings_are_real(_savings: Savings, _written: ProofOnly<Totals>, _base_name: 
   proved require _written.size <= _written.size_alone + 64 + (_base_name?.size else 0)
 }
 
-// With `no_data`, that's the number that's written for each hole.
-pub fn unpack(edit source: Chain, no_data: i32?, add: fn([u8]) fails io.Error) {
-  var grid = source.grid()
-
-  // Nothing is a hole in a text grid without NODATA_value, so it stays as it is.
-  new_number = if grid.is_text() and grid.no_data is none { none } else { no_data }
-  if new_number is some(number) {
-    grid.no_data = :number(number)
-    if grid.is_text() {
-      add(header_with_no_data(grid.header, number) else fail Damaged.bad_header)
-    }
-  } else {
-    add(grid.header)
-  }
-
+// The renumbering has to be for the source's grid.
+pub fn unpack(edit source: Chain, renumbering: Renumbering, add: fn([u8]) fails io.Error) {
+  add(renumbering.header())
+  grid = renumbering.grid()
   var band = Band(grid.columns), writer = grid_file.Writer(grid)
   for top in 0..grid.rows by max_side {
     each_tile(grid, top, (left, _) => {
-      var tile = source.next_tile()
-      if new_number is some(number) { tile = renumber(tile, number, left, top) }
-      band.put_tile(left, tile)
+      band.put_tile(left, renumbering.apply(source.next_tile(), left, top))
     })
 
     band.drain(side_at(top, grid.rows), cells => add(writer.write(cells)))

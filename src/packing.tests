@@ -1,7 +1,8 @@
 import system { FakeDisk, FakeEnv }
 import unix
+import ./ascii_grid
 import ./input { Input }
-import ./renumbering
+import ./renumbering { Clash }
 import ./terrain { Landscape, hole }
 
 with Fs, Disk, FileInfo, FileControl = FakeDisk.new(), Env = FakeEnv.new()
@@ -31,7 +32,7 @@ pub fn open_chain(name: Str, bases: [Text] = []) -> Chain {
 
 fn unpacked(name: Str, no_data: i32? = none) -> List<u8> {
   var source = open_chain(name), written = List<u8>()
-  unpack(edit source, no_data, text => written.extend(text))
+  unpack(edit source, Renumbering(source.grid(), no_data), text => written.extend(text))
   written
 }
 
@@ -149,7 +150,7 @@ test "with a new number, holes come back as it, unless a height has it" (
   }))
 
   if heights.has(number.value) {
-    expect unpacked("archive", number.value) fails renumbering.Clash { .. }
+    expect unpacked("archive", number.value) fails Clash { .. }
   } else {
     expect unpacked("archive", number.value)
       == text_of(shape.columns, shape.rows, "{number.value}", at => {
@@ -168,5 +169,5 @@ test "a header of the largest size has room for a longer number" {
 test "an archive with holes but no NODATA_value line can't be given a new number" {
   grid = Grid { columns: 1, rows: 1, no_data: :number(0), header: copy "ncols 1\nnrows 1\n".bytes }
   Fs.files["archive"] = archive.header_of(grid)
-  expect unpacked("archive", 7) fails Damaged.bad_header
+  expect unpacked("archive", 7) fails archive.Damaged.bad_header
 }
