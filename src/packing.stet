@@ -50,7 +50,7 @@ pub fn pack<E>(edit source: grid_file.Reader, edit base: Base?, add: fn([u8]) fa
 
   var band = Band(grid.columns)
   var writer = archive.Writer(grid, base_name)
-  var savings = Savings(grid, header.size, plain_header_size)
+  var savings = Savings(grid, header.size, plain_header_size, has_base: base is not none)
   for top in 0..grid.rows by max_side {
     invariant savings.matches(written), written.size <= written.size_by_rows
     invariant written.size - written.size_alone <= header.size - plain_header_size

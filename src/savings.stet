@@ -5,7 +5,7 @@ import ./tile_codec { Packed }
 
 pub type Savings {
   grid: Grid,
-  has_base: Bool = false,
+  has_base: Bool,
   holes: Int = 0,
   tiles: Int = 0,
   flooded_tiles: Int = 0,
@@ -35,15 +35,11 @@ pub spec fn Savings.matches(self, totals: Totals) -> Bool {
 }
 
 // Takes the header's size, and the size that it would have without a base.
-pub fn Savings.new(grid: Grid, header_size: Size, size_alone: Size) -> Savings {
-  Savings { grid, size: header_size, size_alone }
+pub fn Savings.new(grid: Grid, header_size: Size, size_alone: Size, has_base: Bool) -> Savings {
+  Savings { grid, has_base, size: header_size, size_alone }
 }
 
-// Only an archive with a base has a trailer.
-pub fn Savings.count_trailer(edit self, size: Size) {
-  @has_base = true
-  @size += size
-}
+pub fn Savings.count_trailer(edit self, size: Size) { @size += size }
 
 pub fn Savings.count(edit self, tile: Tile, packed: Packed, record_size: Size) {
   if tile.frame.no_data is some(hole) { @holes += tile.cells.count(cell => cell == hole) }

@@ -1,7 +1,8 @@
 import ./terrain { hole, tile_of }
 
 test "the report adds up every tile" {
-  var savings = Savings(Grid { columns: 300, rows: 10, no_data: :number(hole) }, 21, 21)
+  var savings =
+    Savings(Grid { columns: 300, rows: 10, no_data: :number(hole) }, 21, 21, has_base: false)
   savings.count(
     tile_of(256, 10, (x, _) => if x < 200 { Int(hole) } else { 0 }),
     Packed {
@@ -36,7 +37,7 @@ test "the report adds up every tile" {
 }
 
 test "with a base, it also counts the tiles that use it, and the size without it" {
-  var savings = Savings(Grid { columns: 200, rows: 10, no_data: none }, 33, 23)
+  var savings = Savings(Grid { columns: 200, rows: 10, no_data: none }, 33, 23, has_base: true)
   stream = List.filled(422, u8(1))
   savings.count(
     tile_of(200, 10, (_, _) => 0),
