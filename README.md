@@ -137,7 +137,7 @@ The proofs are about single tiles and single numbers, and the archive's size. **
 The claims stand beside the code that's named here, and the longer lemmas are in src/proofs/.
 
 - **Any tile unpacks to exactly the heights and holes that were packed,** in either order, alone or from any base (`every_cell_is_restored`). It's why `pack` doesn't spend time decoding what it wrote.
-- **Unpacking visits cells in the order that packing did,** ties included (`cells_agree`).
+- **Unpacking visits cells in the order that packing did,** ties included (`same_cells_are_visited`).
 - **The flood codes each surveyed cell once, and no hole** (flood_order.stet). It spreads from the lowest known cell that touches an unknown one, and fills in all around that cell before it chooses again (`Flood.next`). Of equal cells in its queue, it takes the one that has waited longest (`Frontier.take_lowest`). In a tile that uses a base, "lowest" goes by the change in height, wherever the base has one.
 - **Coding or decoding a tile's cells always ends, and never crashes,** whatever the heights or the damage (`encode`, `decode`).
 - **An intact tile is read back from the archive, and one that fails its checksum never is** (`Writer.record`, `Reader.next_tile`). This supposes that the base is right, that all before the tile was read correctly, and that the file doesn't change meanwhile.

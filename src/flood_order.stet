@@ -1,6 +1,6 @@
 // Flood order: from the lowest cell upward, guessing each height from the slope already seen.
 import ./canvas { Canvas, Cell, area, cell_at, one_less_waits, stride }
-import ./flood { Flood, is_done_before }
+import ./flood { Flood, first_cell, is_done_before, lowest_cell }
 import ./lockstep { Pair }
 import ./model { Model, ground_agrees, water_agrees }
 import ./range_coder { Coder, Decoder, Encoder, goes_on_from }
@@ -26,7 +26,7 @@ pub inline fn code<C: Coder>(edit coder: C, edit canvas: Canvas, survey: Survey)
   claim is_done_before(canvas, area)
   claim if coder.is_writing() { survey.is_drawn_on(canvas, area) }
 
-  first = flood.first_cell(canvas, code_spring(edit coder, survey, canvas.frame)) else return
+  first = first_cell(canvas, code_spring(edit coder, survey, canvas.frame)) else return
   code_from(edit coder, edit canvas, survey, first)
 }
 
@@ -46,9 +46,9 @@ inline fn code_from<C: Coder>(edit coder: C, edit canvas: Canvas, survey: Survey
   var learner = Learner()
   learner.code_cell(edit coder, edit canvas, first, survey.heights[first], none)
 
-  var water = Flood(canvas, first)
-  while water.next(canvas) is some((cell, from)) {
-    invariant water.suits(canvas)
+  var flood = Flood(canvas, first)
+  while flood.next(canvas) is some((cell, from)) {
+    invariant flood.suits(canvas)
     invariant if coder.is_writing() {
       every known: Cell {
         if canvas.knows(known) { canvas.heights[known] == survey.heights[known] }
@@ -60,7 +60,7 @@ inline fn code_from<C: Coder>(edit coder: C, edit canvas: Canvas, survey: Survey
     spec before = canvas
     learner.code_cell(edit coder, edit canvas, cell, survey.heights[cell], from)
     proof one_less_waits(before, canvas, cell, area)
-    water.reach(canvas, cell)
+    flood.reach(canvas, cell)
   }
 }
 
@@ -95,7 +95,7 @@ inline fn Learner.code_cell<C: Coder>(
 
 // Unpacking can't tell which cell is lowest, so the stream begins with its column and row.
 fn code_spring<C: Coder>(edit coder: C, survey: Survey, frame: Frame) -> Cell {
-  position = flood.lowest_cell(survey) - cell_at(0, 0)
+  position = lowest_cell(survey) - cell_at(0, 0)
   column = coder.raw(8, u32(position % stride))
   row = coder.raw(8, u32(position / stride))
 

@@ -1,6 +1,7 @@
 import crc
 
-// If an unknown cell had any weight, packing would guess from a height that unpacking lacks.
+// `slope_at` reads every neighbor, and an unknown one is 0 on the canvas. If it had any weight, the
+// grid would still be restored, but the guess would be far off and the archive larger.
 test "only known neighbors have weight, and level ground is predicted to be level" {
   for known in 1..1 << neighbor_count {
     for row in [weights[known].sharp, weights[known].smooth] {

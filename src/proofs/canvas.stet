@@ -41,10 +41,13 @@ spec fn is_known(around: Words, cell: Int) -> Bool {
   was_told(around, cell + 1, Int(Neighbor.left))
 }
 
-// The sum of the says of the neighbors that a word has bits for.
-fn say_of(word: u32) -> Int {
-  (word & 0xFFF).count_ones() + (word & 0b0101_1010).count_ones()
-}
+// The neighbors whose say is 2. Every other one's is 1.
+const sides =
+  u32(Neighbor.above.bit() | Neighbor.left.bit() | Neighbor.right.bit() | Neighbor.below.bit())
+
+// The sum of the says of the neighbors that a word has bits for. Each counts once, and a side
+// twice.
+fn say_of(word: u32) -> Int { (word & 0xFFF).count_ones() + (word & sides).count_ones() }
 
 spec fn miss_fits(word: u32) -> Bool {
   opaque

@@ -17,7 +17,7 @@ pub proof fn reads_back(pair: Pair, canvas: Canvas, survey: Survey, blank: Surve
   spring_agrees(pair, survey, blank, canvas.frame)
   (encoder, spring) = spring_coded(pair.encoder, survey, canvas.frame)
   (decoder, _) = spring_coded(pair.decoder, blank, canvas.frame)
-  if flood.first_cell(canvas, spring) is some(first)
+  if first_cell(canvas, spring) is some(first)
       and pair.decoder.follows(pair.encoder, pair.stream)
       and coded(pair.encoder, canvas, survey).0.leads_to(pair.stream) {
     floods_agree(Pair { ..pair, encoder, decoder }, canvas, survey, blank, first)
@@ -65,7 +65,7 @@ proof fn floods_agree(pair: Pair, canvas: Canvas, survey: Survey, blank: Survey,
   passes = code_from<Encoder>.given(pair.encoder, canvas, survey, first).passes()
   n = min(passes, code_from<Decoder>.given(pair.decoder, canvas, blank, first).passes())
   every_pass_leads_to_stream(pair, canvas, survey, first, n, passes)
-  cells_agree(pair, canvas, survey, blank, first, n)
+  same_cells_are_visited(pair, canvas, survey, blank, first, n)
 }
 
 proof fn every_pass_leads_to_stream(
@@ -92,7 +92,7 @@ proof fn every_pass_leads_to_stream(
 }
 
 // After any number of cells, the two sides have the same flood, so they go to the same cell next.
-proof fn cells_agree(
+proof fn same_cells_are_visited(
   pair: Pair,
   canvas: Canvas,
   survey: Survey,
@@ -111,7 +111,7 @@ proof fn cells_agree(
       (
         code_from<Encoder>.given(pair.encoder, canvas, survey, first).after(n).learner,
         code_from<Encoder>.given(pair.encoder, canvas, survey, first).after(n).canvas,
-        code_from<Encoder>.given(pair.encoder, canvas, survey, first).after(n).water,
+        code_from<Encoder>.given(pair.encoder, canvas, survey, first).after(n).flood,
       ),
     ),
     (
@@ -119,7 +119,7 @@ proof fn cells_agree(
       (
         code_from<Decoder>.given(pair.decoder, canvas, blank, first).after(n).learner,
         code_from<Decoder>.given(pair.decoder, canvas, blank, first).after(n).canvas,
-        code_from<Decoder>.given(pair.decoder, canvas, blank, first).after(n).water,
+        code_from<Decoder>.given(pair.decoder, canvas, blank, first).after(n).flood,
       ),
     ),
   )
@@ -129,7 +129,7 @@ proof fn cells_agree(
     return
   }
 
-  cells_agree(pair, canvas, survey, blank, first, n - 1)
+  same_cells_are_visited(pair, canvas, survey, blank, first, n - 1)
   encoder = code_from<Encoder>.given(pair.encoder, canvas, survey, first).after(n - 1).coder
   decoder = code_from<Decoder>.given(pair.decoder, canvas, blank, first).after(n - 1).coder
   if not (encoder.leads_to(pair.stream) and pair.decoder.follows(pair.encoder, pair.stream)) {
@@ -138,8 +138,8 @@ proof fn cells_agree(
 
   learner = code_from<Encoder>.given(pair.encoder, canvas, survey, first).after(n - 1).learner
   before = code_from<Encoder>.given(pair.encoder, canvas, survey, first).after(n - 1).canvas
-  water = code_from<Encoder>.given(pair.encoder, canvas, survey, first).after(n - 1).water
-  if water.peek(before) is some((cell, from)) {
+  flood = code_from<Encoder>.given(pair.encoder, canvas, survey, first).after(n - 1).flood
+  if flood.peek(before) is some((cell, from)) {
     cell_agrees(
       Pair { ..pair, encoder, decoder },
       learner,

@@ -3,13 +3,16 @@ part of residuals
 
 type Large = u32 where it >= escape
 
+// A large number is coded by its excess over this, which is at least 1 and so has a highest bit.
+const largest_small = escape - 1
+
 // How many bits of a large number's excess are written raw, which is all but the highest.
 spec fn width_of(number: Large) -> Int {
   opaque
 
-  claim 0 <= result < 32, 1 << result <= number - 14 < 2 << result
+  claim 0 <= result < 32, 1 << result <= number - largest_small < 2 << result
 
-  u32(number - 14).bit_width() - 1
+  u32(number - largest_small).bit_width() - 1
 }
 
 spec fn read_large(reading: Reading, widths: SymbolOdds, number: Large) -> Reading {
@@ -18,7 +21,7 @@ spec fn read_large(reading: Reading, widths: SymbolOdds, number: Large) -> Readi
   width = width_of(number)
   reading.after_symbol(widths, width / 2)
     .after_raw(1, width % 2)
-    .after_raw(width, number - 14 - (1 << width))
+    .after_raw(width, number - largest_small - (1 << width))
 }
 
 pub spec fn Residuals.read_height(
