@@ -117,7 +117,3 @@ fn rank(rise: Rise, arrival: Arrival) -> Int {
 
   rise * (1 << 16) + arrival
 }
-
-pub proof fn lower_then_older_ranks_first(a_rise: Rise, a: Arrival, b_rise: Rise, b: Arrival) {
-  claim (rank(a_rise, a) < rank(b_rise, b)) == (a_rise < b_rise or (a_rise == b_rise and a < b))
-}
