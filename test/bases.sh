@@ -2,27 +2,19 @@
 # Follows README.md's yearly routine on the demo's survey, and then retires the first year.
 set -eu
 
-python3 "$(dirname "$0")/../demo/floodplain.py" > 2025.asc
+demo=$(dirname "$0")/../demo
+python3 "$demo/floodplain.py" > 2025.asc
+python3 "$demo/resurvey.py" 0 < 2025.asc > 2026.asc
+python3 "$demo/resurvey.py" 200 < 2026.asc > 2027.asc
 
-# Measures a fifth of a survey's rows anew. Takes the first of them, and prints the new survey, or
-# with `difference` its plain difference from the old.
-resurvey() {
-  python3 -c '
-import random, sys
-rng, lines = random.Random(1), sys.stdin.readlines()
-print(*lines[:6], sep="", end="")
-for y, line in enumerate(lines[6:]):
-    old = list(map(int, line.split()))
-    is_new = 0 <= y - int(sys.argv[1]) < 120
-    changes = [rng.randint(-15, 15) if is_new else 0 for _ in old]
-    kept = "difference" not in sys.argv
-    print(*(cell if cell == -9999 else cell * kept + change for cell, change in zip(old, changes)))
-' "$@"
-}
-
-resurvey 0 < 2025.asc > 2026.asc
-resurvey 0 difference < 2025.asc > difference.asc
-resurvey 200 < 2026.asc > 2027.asc
+# The plain difference between the first two years, which have the same holes.
+python3 - > difference.asc <<'END'
+old, new = open("2025.asc").readlines(), open("2026.asc").readlines()
+print(*old[:6], sep="", end="")
+for before, after in zip(old[6:], new[6:]):
+    pairs = zip(map(int, before.split()), map(int, after.split()))
+    print(*(was if was == -9999 else now - was for was, now in pairs))
+END
 
 "$PROGRAM" pack 2025.asc 2025.tpu
 "$PROGRAM" pack 2026.asc 2026.tpu --base 2025.tpu 2> report
