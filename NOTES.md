@@ -17,9 +17,7 @@ These are the ones that neither SPEC.md nor README.md gives.
 ### Grids
 - A height is a signed 32-bit number, which is about 2,147 km either way. One that doesn't fit, or has a fraction, is refused, but `41400.0` is accepted. The message for a refused cell has its row and column.
 - A grid has from 1 to 2,147,483,647 columns, and likewise rows. A file with too few or too many cells is refused.
-- A cell is missing if it equals the header's `NODATA_value`, or `pack`'s `--no-data`. Without one, every cell is a height.
 - A text grid's header has to be under 64 KiB to be packed.
-- A text grid's header is restored byte for byte. Its cells come back as plain whole numbers with one space between them, a row to a line, and with the header's line ending.
 - In a header, only a line feed ends a line, and words are parted by spaces, tabs, carriage returns and form feeds. A misplaced `NODATA_value` is reported before any other fault, even if another line has the key properly, or its own line has no line feed.
 - A marker that's a number is digits, then perhaps a point with or without digits, then perhaps `e` and digits. Any marker and its exponent may each have a sign, and letters may be in either case. The message for any other `NODATA_value` says what's allowed.
 
