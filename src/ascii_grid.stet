@@ -69,7 +69,7 @@ Lines is Iterator {
     @at = @text.size - (rest?.size else 0)
     Line {
       is_blank: word.is_empty(),
-      key: key_of(word),
+      key: if word.is_empty() { none } else { key_of(word) },
       value: value_and_blanks.trim_end(),
       value_start,
       end: @at,
